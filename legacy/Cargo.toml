@@ -1,0 +1,4 @@
+[package]
+name = "camera_tracking"
+version = "1.0.0"
+edition = "2024"
