@@ -9,3 +9,25 @@ pub data Lens { focal_length: F64, focus: F64 }
 // A blend's weight is in millionths. 0 gives the first reading, and full_weight the second.
 pub const full_weight = 1_000_000
 pub type Weight = Int where 0 <= it <= full_weight
+
+// A sensor numbers its readings in the order that it takes them, so lost ones leave a gap. It also
+// says how many times its clock has been reset.
+pub data ReadingId { number: u32, resets: Size }
+
+// `stamp` is when it was taken, by the sensor's clock. `arrival` is by the stage's clock.
+pub data Reading<V> { id: ReadingId, stamp: Duration, arrival: Duration, value: V }
+
+// What a tracker is given for one frame: when it was exposed, by the stage's clock, and the
+// readings that have arrived since the frame before it was drawn.
+pub data FrameInput {
+  exposure: Duration,
+  positions: List<Reading<Pose>>,
+  lenses: List<Reading<Lens>>,
+}
+
+// The readings behind a sample. One that's used alone is both the first and the second.
+pub data Pairing { first: ReadingId, second: ReadingId, weight: Weight }
+
+pub data Sample<V> { pairing: Pairing, value: V }
+pub type Outcome<V> = measured(Sample<V>) | held(Sample<V>) | missing
+pub data FrameResult { position: Outcome<Pose>, lens: Outcome<Lens> }
