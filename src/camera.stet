@@ -28,6 +28,22 @@ pub data FrameInput {
 // The readings behind a sample. One that's used alone is both the first and the second.
 pub data Pairing { first: ReadingId, second: ReadingId, weight: Weight }
 
+// Returns the chosen sample time, in millionths of the interval between readings. It's counted
+// from the take's first reading, so unlike a stamp it means the same on both sides of a reset.
+pub fn Pairing.sample_time(self) -> Int {
+  Int(@first.number) * (full_weight - @weight) + Int(@second.number) * @weight
+}
+
+pub fn Pairing.spans_reset(self) -> Bool { @first.resets != @second.resets }
+
 pub data Sample<V> { pairing: Pairing, value: V }
 pub type Outcome<V> = measured(Sample<V>) | held(Sample<V>) | missing
+
+pub fn Outcome.pairing(self) -> Pairing? {
+  match self {
+    :measured(sample) | :held(sample) => sample.pairing
+    :missing => none
+  }
+}
+
 pub data FrameResult { position: Outcome<Pose>, lens: Outcome<Lens> }
