@@ -47,3 +47,43 @@ pub fn Outcome.pairing(self) -> Pairing? {
 }
 
 pub data FrameResult { position: Outcome<Pose>, lens: Outcome<Lens> }
+pub type Sensor = position | lens
+
+pub fn FrameResult.pairing(self, sensor: Sensor) -> Pairing? {
+  match sensor {
+    :position => @position.pairing()
+    :lens => @lens.pairing()
+  }
+}
+
+pub type Mark = measured | held | missing
+
+fn Outcome.mark(self) -> Mark {
+  match self {
+    :measured(_) => :measured
+    :held(_) => :held
+    :missing => :missing
+  }
+}
+
+pub fn FrameResult.mark_of(self, sensor: Sensor) -> Mark {
+  match sensor {
+    :position => @position.mark()
+    :lens => @lens.mark()
+  }
+}
+
+// A frame is only as good as the worse of its two sensors.
+pub fn FrameResult.mark(self) -> Mark {
+  claim (result is :measured) == (@position is :measured(_) and @lens is :measured(_))
+  claim (result is :missing) == (@position is :missing or @lens is :missing)
+
+  worse(@position.mark(), @lens.mark())
+}
+
+table worse(first: Mark, second: Mark) -> Mark {
+  :measured | :measured => :measured
+  :missing  | _         => :missing
+  _         | :missing  => :missing
+  _         | _         => :held
+}
