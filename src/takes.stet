@@ -1,0 +1,139 @@
+// A take's description, and how it's read from a file. README.md has the format.
+import time
+import ./camera { Sensor }
+import ./clock_offset { max_drift_ppm }
+
+// These ranges are far beyond any real take's, and keep a reading's number within its 32 bits.
+pub type Length = Duration where 0s < it <= 24h
+pub type Start = Duration where 0s <= it <= 24h
+pub type Jump = Duration where -24h <= it <= 24h
+pub type Delay = Duration where 0s <= it <= 1s
+pub type Thousandths = Decimal(3)
+pub type FrameRate = Thousandths where 1 <= it <= 1000
+pub type Rate = Int where 1 <= it <= 10_000
+pub type Drift = Int where -max_drift_ppm <= it <= max_drift_ppm
+pub type Percent = Thousandths where 0 <= it <= 100
+
+pub data Take {
+  length: Length = 10s,
+  fps: FrameRate = 24,
+  delay: Delay = 40ms,  // from a frame's exposure until it's drawn
+  seed: Int = 1,
+  position: SensorSetup = SensorSetup { rate: 250 },
+  lens: SensorSetup = SensorSetup { rate: 100 },
+  incidents: List<Incident> = [],
+}
+
+pub data SensorSetup { rate: Rate, drift_ppm: Drift = 0, jitter: Delay = 0s, loss: Percent = 0 }
+pub data Incident { sensor: Sensor, start: Start, fault: Fault }
+pub type Fault = dropout(Length) | stall(Length) | reset_to_zero | reset_by(Jump)
+
+pub fn Take.exposure(self, frame: Size) -> Duration { 1000s * frame / @fps.units }
+
+// Counts the frames that are exposed before the take ends.
+pub fn Take.frame_count(self) -> Size {
+  claim result >= 1 and @exposure(result - 1) < @length <= @exposure(result)
+
+  (@length.micros() * @fps.units).ceil_div(1000s.micros())
+}
+
+pub fn Incident.end(self) -> Duration {
+  match @fault {
+    :dropout(length) | :stall(length) => @start + length
+    :reset_to_zero | :reset_by(_) => @start
+  }
+}
+
+// An incident is shown as it's written in a file.
+pub Incident is Shown {
+  fn text(self) -> Text {
+    match @fault {
+      :dropout(length) => "{@sensor.name} dropout at {@start} for {length}"
+      :stall(length) => "{@sensor.name} stall at {@start} for {length}"
+      :reset_to_zero => "{@sensor.name} reset at {@start}"
+      :reset_by(jump) => "{@sensor.name} reset at {@start} by {jump}"
+    }
+  }
+}
+
+pub table Problem | message: LogLine {
+  unknown_line    | "this isn't a setting or an incident"
+  bad_length      | "expected a length such as 300ms, above 0s and up to 24h"
+  bad_start       | "expected a time such as 2.5s, from 0s to 24h"
+  bad_jump        | "expected a time such as -80ms, from -24h to 24h"
+  bad_delay       | "expected a time such as 2ms, from 0s to 1s"
+  bad_fps         | "expected a frame rate from 1 to 1000, with up to three decimals"
+  bad_seed        | "expected a whole number that fits in 64 bits"
+  bad_rate        | "expected a whole number of readings a second, from 1 to 10000"
+  bad_drift       | "expected a whole number of parts per million, from -1000 to 1000"
+  bad_loss        | "expected a percentage from 0 to 100, with up to three decimals"
+  after_the_end   | "this incident starts after the take has ended"
+}
+
+pub data BadLine { number: Int, problem: Problem }
+
+pub fn parse(text: Str) -> Take {
+  var setup = Take {}, incident_lines = List<Int>()
+  for index, line in text.trim_prefix("\u{feff}").lines() {
+    (content, _comment) = line.cut('#')
+    setup.apply(content.words().list()) catch problem {
+      fail BadLine { number: index + 1, problem }
+    }
+
+    incident_lines.grow_to(setup.incidents.size, index + 1)
+  }
+
+  // This is checked last, because the length may be given after the incidents.
+  if setup.incidents.find_where(incident => incident.start >= setup.length) is some(late) {
+    fail BadLine { number: incident_lines[late], problem: :after_the_end }
+  }
+
+  setup
+}
+
+fn Take.apply(edit self, words: [Str]) {
+  match words {
+    [] => {}
+    ["length", word] => @length = read_length(word) else fail Problem.bad_length
+    ["fps", word] => @fps = read_fps(word) else fail Problem.bad_fps
+    ["delay", word] => @delay = read_delay(word) else fail Problem.bad_delay
+    ["seed", word] => @seed = word.to_int() else fail Problem.bad_seed
+    ["position", name, word] => @position.set(name, word)
+    ["lens", name, word] => @lens.set(name, word)
+    [sensor, kind, "at", start, ..] => @incidents.push(Incident {
+      sensor: Sensor.from_name(sensor) else fail Problem.unknown_line,
+      start: read_start(start) else fail Problem.bad_start,
+      fault: read_fault(kind, words[4..]),
+    })
+    else => fail Problem.unknown_line
+  }
+}
+
+fn SensorSetup.set(edit self, name: Str, word: Str) {
+  match name {
+    "rate" => @rate = read_rate(word) else fail Problem.bad_rate
+    "drift" => @drift_ppm = read_drift(word) else fail Problem.bad_drift
+    "jitter" => @jitter = read_delay(word) else fail Problem.bad_delay
+    "loss" => @loss = read_percent(word) else fail Problem.bad_loss
+    else => fail Problem.unknown_line
+  }
+}
+
+fn read_fault(kind: Str, details: [Str]) -> Fault {
+  match (kind, details) {
+    ("dropout", ["for", word]) => :dropout(read_length(word) else fail Problem.bad_length)
+    ("stall", ["for", word]) => :stall(read_length(word) else fail Problem.bad_length)
+    ("reset", []) => :reset_to_zero
+    ("reset", ["by", word]) => :reset_by(read_jump(word) else fail Problem.bad_jump)
+    else => fail Problem.unknown_line
+  }
+}
+
+fn read_length(word: Str) -> Length? { Length.of(try time.parse_duration(word)) }
+fn read_start(word: Str) -> Start? { Start.of(try time.parse_duration(word)) }
+fn read_jump(word: Str) -> Jump? { Jump.of(try time.parse_duration(word)) }
+fn read_delay(word: Str) -> Delay? { Delay.of(try time.parse_duration(word)) }
+fn read_rate(word: Str) -> Rate? { Rate.of(try word.to_int()) }
+fn read_drift(word: Str) -> Drift? { Drift.of(try word.to_int()) }
+fn read_fps(word: Str) -> FrameRate? { FrameRate.of(try Thousandths.read(word)) }
+fn read_percent(word: Str) -> Percent? { Percent.of(try Thousandths.read(word)) }

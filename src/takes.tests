@@ -1,0 +1,66 @@
+expect parse("") == Take {}
+expect parse("\u{feff}# Only a comment.\r\n\r\n") == Take {}
+
+test "every setting is read" {
+  text = """
+    length 1m30s  # a long one
+    fps 23.976
+    delay 60ms
+    seed -7
+    position rate 240
+    position drift -35
+    lens jitter 1.5ms
+    lens loss 0.5
+    """
+  expect parse(text) == Take {
+    length: 90s,
+    fps: 23.976,
+    delay: 60ms,
+    seed: -7,
+    position: SensorSetup { rate: 240, drift_ppm: -35 },
+    lens: SensorSetup { rate: 100, jitter: 1500us, loss: 0.5 },
+  }
+}
+
+expect parse("lens stall at 12s for 300ms\nlength 20s").incidents
+  == [Incident { sensor: :lens, start: 12s, fault: :stall(300ms) }]
+
+test "an incident reads back as it's shown" (incident: Incident) {
+  text = "length 24h\n{incident}"
+  if incident.start < 24h {
+    expect parse(text).incidents == [incident]
+  } else {
+    expect parse(text) fails BadLine { number: 2, problem: :after_the_end }
+  }
+}
+
+test "a bad line is refused with its number and its problem" {
+  (line, expected) = each(
+    ("lenght 5s", Problem.unknown_line),
+    ("lens zoom 5", :unknown_line),
+    ("crane reset at 1s", :unknown_line),
+    ("lens dropout at 1s", :unknown_line),
+    ("lens reset at 1s for 1s", :unknown_line),
+    ("length 0s", :bad_length),
+    ("length 25h", :bad_length),
+    ("lens stall at 1s for 5", :bad_length),
+    ("lens reset at -1s", :bad_start),
+    ("lens reset at 1s by 2d", :bad_jump),
+    ("delay -1ms", :bad_delay),
+    ("lens jitter 2s", :bad_delay),
+    ("fps 0", :bad_fps),
+    ("fps 23.9761", :bad_fps),
+    ("seed 99999999999999999999", :bad_seed),
+    ("position rate 0", :bad_rate),
+    ("position drift 1001", :bad_drift),
+    ("lens loss 101", :bad_loss),
+    ("lens reset at 10s", :after_the_end),
+  )
+  expect parse("lens reset at 1s\n\n{line}\nseed 2") fails BadLine { number: 3, problem }
+    and problem == expected
+}
+
+expect Take {}.frame_count() == 240
+expect Take { length: 1us }.frame_count() == 1
+expect Take { length: 1h, fps: 23.976 }.frame_count() == 86_314
+expect Take { fps: 25 }.exposure(26) == 1040ms
