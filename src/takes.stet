@@ -28,6 +28,13 @@ pub data SensorSetup { rate: Rate, drift_ppm: Drift = 0, jitter: Delay = 0s, los
 pub data Incident { sensor: Sensor, start: Start, fault: Fault }
 pub type Fault = dropout(Length) | stall(Length) | reset_to_zero | reset_by(Jump)
 
+pub fn Take.setup(self, sensor: Sensor) -> SensorSetup {
+  match sensor {
+    :position => @position
+    :lens => @lens
+  }
+}
+
 pub fn Take.exposure(self, frame: Size) -> Duration { 1000s * frame / @fps.units }
 
 // Counts the frames that are exposed before the take ends.
@@ -73,22 +80,20 @@ pub table Problem | message: LogLine {
 pub data BadLine { number: Int, problem: Problem }
 
 pub fn parse(text: Str) -> Take {
-  var setup = Take {}, incident_lines = List<Int>()
+  var plan = Take {}, incident_lines = List<Int>()
   for index, line in text.trim_prefix("\u{feff}").lines() {
     (content, _comment) = line.cut('#')
-    setup.apply(content.words().list()) catch problem {
-      fail BadLine { number: index + 1, problem }
-    }
+    plan.apply(content.words().list()) catch problem { fail BadLine { number: index + 1, problem } }
 
-    incident_lines.grow_to(setup.incidents.size, index + 1)
+    incident_lines.grow_to(plan.incidents.size, index + 1)
   }
 
   // This is checked last, because the length may be given after the incidents.
-  if setup.incidents.find_where(incident => incident.start >= setup.length) is some(late) {
+  if plan.incidents.find_where(incident => incident.start >= plan.length) is some(late) {
     fail BadLine { number: incident_lines[late], problem: :after_the_end }
   }
 
-  setup
+  plan
 }
 
 fn Take.apply(edit self, words: [Str]) {

@@ -1,0 +1,161 @@
+// Simulates a take: the camera's move, and each sensor's clock and cable.
+import math { tau }
+import random
+import ./camera { FrameInput, Lens, Pairing, Pose, Reading, ReadingId, Sensor, full_weight }
+import ./takes { Incident, SensorSetup, Take }
+
+// The sensors are running before the first frame, which is exposed at 0s.
+const warm_up = 2s
+
+const million = 1_000_000
+
+// When a sensor takes its readings. They're paced by its own clock, so they drift with it.
+type Schedule { start: Duration, rate: takes.Rate, drift_ppm: takes.Drift }
+
+// Converts a `Pairing.sample_time` to the true time on the stage's clock.
+fn Schedule.stage_time(self, sample_time: Size) -> Duration {
+  micros = sample_time.mul_div(million, @rate * (million + @drift_ppm), :floor)
+    else panic("drift changes a time by only a thousandth")
+  @start + 1us * micros
+}
+
+// Returns how much time the sensor's clock has counted since its first reading.
+fn Schedule.counted_by(self, stage_time: Duration) -> Duration {
+  (stage_time - @start) * (million + @drift_ppm) / million
+}
+
+type SimulatedSensor<V> {
+  setup: SensorSetup,
+  schedule: Schedule,
+  rng: random.Rng,
+  upcoming: Deque<Incident>,
+  clock_shift: Duration,  // what its clock shows, less what it has counted
+  next_id: ReadingId = ReadingId { number: 0, resets: 0 },
+  silent_until: Duration = -warm_up,
+  stalled_until: Duration = -warm_up,
+  in_flight: Deque<Reading<V>>,
+}
+
+fn SimulatedSensor.new<V>(plan: Take, sensor: Sensor) -> SimulatedSensor<V> {
+  setup = plan.setup(sensor)
+  var rng = random.stream(plan.seed, Int(sensor))
+  start = 1us * rng.below(million / setup.rate) - warm_up
+  clock_shift = 1m + 1us * rng.below(8h.micros())
+  incidents = plan.incidents.filter(incident => incident.sensor == sensor)
+  SimulatedSensor {
+    setup,
+    schedule: Schedule { start, rate: setup.rate, drift_ppm: setup.drift_ppm },
+    rng,
+    upcoming: Deque.of(incidents.sorted_by(incident => incident.start)),
+    clock_shift,
+    in_flight: Deque(),
+  }
+}
+
+// Returns the readings that have arrived by `now`, and that weren't returned before.
+fn SimulatedSensor.deliver(
+  edit self,
+  now: Duration,
+  measure: fn(Duration) -> V,
+) -> List<Reading<V>> {
+  claim every reading in result { reading.arrival <= now }
+
+  while @next_reading_time() <= now { @send_reading(measure) }
+
+  var arrived = List<Reading<V>>()
+  while @in_flight.first() is some(next) and next.arrival <= now {
+    arrived.push(@in_flight.remove(0))
+  }
+
+  arrived
+}
+
+fn SimulatedSensor.next_reading_time(self) -> Duration {
+  @schedule.stage_time(Int(@next_id.number) * full_weight)
+}
+
+fn SimulatedSensor.send_reading(edit self, measure: fn(Duration) -> V) {
+  taken = @next_reading_time()
+  while @upcoming.first() is some(next) and next.start <= taken { @suffer(@upcoming.remove(0)) }
+  id = @next_id
+  @next_id.number += 1
+
+  // These are drawn even for a lost reading, so that adding an incident changes nothing else.
+  delay = 1us * @rng.between(0, @setup.jitter.micros())
+  is_lost = takes.Thousandths.units(@rng.below(100_000)) < @setup.loss
+  if is_lost or taken < @silent_until { return }
+
+  // A cable keeps its readings in order.
+  queued_until = @in_flight.last()?.arrival else taken
+  @in_flight.push_back(Reading {
+    id,
+    stamp: @schedule.counted_by(taken) + @clock_shift,
+    arrival: max(taken + delay, max(queued_until, @stalled_until)),
+    value: measure(taken),
+  })
+}
+
+fn SimulatedSensor.suffer(edit self, incident: Incident) {
+  match incident.fault {
+    :dropout(_) => @silent_until = max(@silent_until, incident.end())
+    :stall(_) => @stalled_until = max(@stalled_until, incident.end())
+    :reset_to_zero => @reset_clock(-@schedule.counted_by(incident.start))
+    :reset_by(jump) => @reset_clock(@clock_shift + jump)
+  }
+}
+
+fn SimulatedSensor.reset_clock(edit self, shift: Duration) {
+  @clock_shift = shift
+  @next_id.resets += 1
+}
+
+// Every take has the same move: a crane swings while the lens zooms and pulls focus.
+pub fn true_pose(time: Duration) -> Pose {
+  pan = 170.0 + 40.0 * wave(time, 7s)
+  Pose {
+    x: 2000.0 * wave(time, 11s),
+    y: 800.0 * wave(time, 5s),
+    z: 1700.0 + 400.0 * wave(time, 13s),
+    pan: if pan > 180.0 { pan - 360.0 } else { pan },
+    tilt: 12.0 * wave(time, 9s),
+    roll: 2.0 * wave(time, 3s),
+  }
+}
+
+pub fn true_lens(time: Duration) -> Lens {
+  Lens { focal_length: 50.0 + 25.0 * wave(time, 17s), focus: 3000.0 + 1500.0 * wave(time, 6s) }
+}
+
+fn wave(time: Duration, period: Duration) -> F64 {
+  (tau * time.float_seconds() / period.float_seconds()).sin()
+}
+
+pub type Stage { delay: Duration, position: SimulatedSensor<Pose>, lens: SimulatedSensor<Lens> }
+
+pub fn Stage.new(plan: Take) -> Stage {
+  Stage {
+    delay: plan.delay,
+    position: SimulatedSensor(plan, :position),
+    lens: SimulatedSensor(plan, :lens),
+  }
+}
+
+// Runs the stage until the frame that's exposed at this time is drawn.
+pub fn Stage.next_input(edit self, exposure: Duration) -> FrameInput {
+  claim every reading in result.positions { reading.arrival <= exposure + @delay }
+  claim every reading in result.lenses { reading.arrival <= exposure + @delay }
+
+  FrameInput {
+    exposure,
+    positions: @position.deliver(exposure + @delay, true_pose),
+    lenses: @lens.deliver(exposure + @delay, true_lens),
+  }
+}
+
+// Returns the moment that a sample really shows, which no tracker can know.
+pub fn Stage.true_time(self, sensor: Sensor, pairing: Pairing) -> Duration {
+  match sensor {
+    :position => @position.schedule.stage_time(pairing.sample_time())
+    :lens => @lens.schedule.stage_time(pairing.sample_time())
+  }
+}

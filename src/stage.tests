@@ -1,0 +1,77 @@
+// Returns all the lens readings that arrive by the end of the take.
+fn lens_readings(description: Str) -> List<Reading<Lens>> {
+  plan = takes.parse(description)
+  var stage = Stage(plan)
+  stage.next_input(plan.length - plan.delay).lenses
+}
+
+test "a perfect sensor is read at its rate, from before the first frame" {
+  readings = lens_readings("length 1s")
+  expect readings.size == 300
+  for number, reading in readings {
+    expect reading.id == ReadingId { number: u32(number), resets: 0 }
+    expect reading.stamp - readings[0].stamp == 10ms * number
+    expect reading.arrival - readings[0].arrival == 10ms * number
+    expect reading.value == true_lens(reading.arrival)
+  }
+}
+
+test "a sample's true time lies between its readings" {
+  var stage = Stage(Take {})
+  [first, _, third, ..] = stage.next_input(0s).lenses[..] else panic("too few readings")
+  pairing = Pairing { first: first.id, second: third.id, weight: 250_000 }
+  expect stage.true_time(:lens, pairing) == first.arrival + 5ms
+}
+
+test "a fast clock counts more than the stage's" {
+  readings = lens_readings("lens drift 1000")
+  expect readings[1001].arrival - readings[0].arrival == 10s
+  expect readings[1001].stamp - readings[0].stamp == 10010ms
+}
+
+test "jitter delays readings, and keeps them in order" {
+  prompt = lens_readings("")
+  delayed = lens_readings("lens jitter 30ms")
+  expect delayed.map(reading => reading.arrival).is_sorted()
+  delays = List.filled_by(delayed.size, at => delayed[at].arrival - prompt[at].arrival)
+  expect delays.all(delay => 0s <= delay <= 30ms) and delays.any(delay => delay > 29ms)
+}
+
+test "a seed repeats a take" {
+  expect lens_readings("seed 5\nlens jitter 1ms") == lens_readings("seed 5\nlens jitter 1ms")
+  expect lens_readings("seed 5\nlens jitter 1ms") != lens_readings("seed 6\nlens jitter 1ms")
+}
+
+expect lens_readings("lens loss 100").is_empty()
+expect 850 < lens_readings("lens loss 25").size < 950
+
+test "a dropout loses its readings, even around a shorter one" {
+  readings = lens_readings("lens dropout at 2s for 1s\nlens dropout at 1s for 4s")
+  expect readings == lens_readings("").filter(reading => not (1s <= reading.arrival < 5s))
+}
+
+expect lens_readings("position dropout at 1s for 4s") == lens_readings("")
+
+test "a stall delivers its readings together at its end" {
+  expected = lens_readings("").map(reading => if 1s <= reading.arrival < 3s {
+    Reading { ..reading, arrival: 3s }
+  } else {
+    reading
+  })
+
+  expect lens_readings("lens stall at 1s for 2s") == expected
+}
+
+test "a reset changes the stamps, and is counted" {
+  before = lens_readings("")
+  for at, reading in lens_readings("lens reset at 6s\nlens reset at 3s by -80ms") {
+    expect (reading.id.resets, reading.stamp)
+      == if reading.arrival < 3s {
+        (0, before[at].stamp)
+      } else if reading.arrival < 6s {
+        (1, before[at].stamp - 80ms)
+      } else {
+        (2, reading.arrival - 6s)
+      }
+  }
+}
