@@ -13,7 +13,7 @@ const counted_per_lost = 1_000_000 / max_drift_ppm - 1
 pub type ClockOffset {
   pub readonly offset: Duration,
   // Readings that come in one burst may all be equally stale, so they can't vouch for the offset.
-  // It's locked once two have arrived at something like the pace that they were taken.
+  // It's locked once two neighbors have arrived at about the pace that they were taken.
   pub readonly is_locked: Bool,
   last_stamp: Duration,
   last_arrival: Duration,
@@ -28,7 +28,12 @@ pub fn ClockOffset.new(stamp: Duration, arrival: Duration) -> ClockOffset {
   }
 }
 
-pub fn ClockOffset.observe(edit self, stamp: Duration, arrival: Duration) {
+pub fn ClockOffset.observe(
+  edit self,
+  stamp: Duration,
+  arrival: Duration,
+  follows_dropout: Bool = false,
+) {
   // A reading is never thought to have been taken after it arrived.
   claim @offset <= arrival - stamp
 
@@ -38,7 +43,9 @@ pub fn ClockOffset.observe(edit self, stamp: Duration, arrival: Duration) {
   elapsed = stamp - @last_stamp
   highest_possible = @offset + elapsed / counted_per_lost + 1us  // The division rounds down.
   @offset = min(arrival - stamp, highest_possible)
-  if arrival - @last_arrival >= elapsed / 2 { @is_locked = true }
+
+  is_on_pace = (arrival - @last_arrival - elapsed).abs() <= elapsed / 2
+  if is_on_pace and not follows_dropout { @is_locked = true }
   @last_stamp = stamp
   @last_arrival = arrival
 }

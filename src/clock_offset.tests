@@ -18,6 +18,12 @@ test "a burst doesn't lock it, and a reading on time does" {
   expect clock.is_locked and clock.offset == 0s
 }
 
+test "the pause between two bursts doesn't lock it" {
+  var clock = ClockOffset(0s, 100ms)
+  clock.observe(10ms, 470ms)
+  expect not clock.is_locked
+}
+
 type Drift = Int where -1000 <= it <= 1000
 data Step { wait_micros: u32, delay_micros: u16 }
 

@@ -34,7 +34,8 @@ pub fn TimingBuffer.receive(edit self, take reading: Reading<V>) {
   claim @reached() == old @reached()
 
   if edit @runs.last() is some(run) and run.is_continued_by(reading) {
-    run.clock.observe(reading.stamp, reading.arrival)
+    follows_dropout = not are_neighbors(run.readings[run.readings.size - 1], reading)
+    run.clock.observe(reading.stamp, reading.arrival, follows_dropout)
     run.readings.push(reading)
   } else {
     clock = ClockOffset(reading.stamp, reading.arrival)

@@ -92,6 +92,10 @@ test "stale readings from a clock that was reset during a stall don't pass for n
   feed(edit buffer, 0, 5)
   feed(edit buffer, 6, 50, ahead: 0s, resets: 1, stalled_until: 2s)
   expect shown(edit buffer, 1965ms) == "missing"
+
+  // Nor does a second burst, after a dropout, vouch for the first.
+  feed(edit buffer, 300, 350, ahead: 0s, resets: 1, stalled_until: 4500ms)
+  expect shown(edit buffer, 4465ms) == "missing"
 }
 
 test "the camera waits instead of going back" {
