@@ -29,10 +29,11 @@ type SimulatedSensor<V> {
   schedule: Schedule,
   rng: random.Rng,
   upcoming: Deque<Incident>,
+  upcoming_stalls: Deque<Incident>,
   clock_shift: Duration,  // what its clock shows, less what it has counted
   next_id: ReadingId = ReadingId { number: 0, resets: 0 },
   silent_until: Duration = -warm_up,
-  stalled_until: Duration = -warm_up,
+  last_arrival: Duration = -warm_up,
   in_flight: Deque<Reading<V>>,
 }
 
@@ -41,12 +42,15 @@ fn SimulatedSensor.new<V>(plan: Take, sensor: Sensor) -> SimulatedSensor<V> {
   var rng = random.stream(plan.seed, Int(sensor))
   start = 1us * rng.below(million / setup.rate) - warm_up
   clock_shift = 1m + 1us * rng.below(8h.micros())
-  incidents = plan.incidents.filter(incident => incident.sensor == sensor)
+  incidents = plan.incidents
+    .filter(incident => incident.sensor == sensor)
+    .sorted_by(incident => incident.start)
   SimulatedSensor {
     setup,
     schedule: Schedule { start, rate: setup.rate, drift_ppm: setup.drift_ppm },
     rng,
-    upcoming: Deque.of(incidents.sorted_by(incident => incident.start)),
+    upcoming: Deque.of(incidents),
+    upcoming_stalls: Deque.of(incidents.filter(incident => incident.fault is :stall(_))),
     clock_shift,
     in_flight: Deque(),
   }
@@ -85,20 +89,25 @@ fn SimulatedSensor.send_reading(edit self, measure: fn(Duration) -> V) {
   is_lost = takes.Thousandths.units(@rng.below(100_000)) < @setup.loss
   if is_lost or taken < @silent_until { return }
 
-  // A cable keeps its readings in order.
-  queued_until = @in_flight.last()?.arrival else taken
-  @in_flight.push_back(Reading {
-    id,
-    stamp: @schedule.counted_by(taken) + @clock_shift,
-    arrival: max(taken + delay, max(queued_until, @stalled_until)),
-    value: measure(taken),
-  })
+  stamp = @schedule.counted_by(taken) + @clock_shift
+  arrival = @cross_cable(taken + delay)
+  @in_flight.push_back(Reading { id, stamp, arrival, value: measure(taken) })
+}
+
+// Returns when a reading arrives. A cable keeps its readings in order, and passes none in a stall.
+fn SimulatedSensor.cross_cable(edit self, due: Duration) -> Duration {
+  @last_arrival = max(@last_arrival, due)
+  while @upcoming_stalls.first() is some(next) and next.start <= @last_arrival {
+    @last_arrival = max(@last_arrival, @upcoming_stalls.remove(0).end())
+  }
+
+  @last_arrival
 }
 
 fn SimulatedSensor.suffer(edit self, incident: Incident) {
   match incident.fault {
     :dropout(_) => @silent_until = max(@silent_until, incident.end())
-    :stall(_) => @stalled_until = max(@stalled_until, incident.end())
+    :stall(_) => {}  // This is the cable's, and the sensor doesn't notice.
     :reset_to_zero => @reset_clock(-@schedule.counted_by(incident.start))
     :reset_by(jump) => @reset_clock(@clock_shift + jump)
   }

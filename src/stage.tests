@@ -62,6 +62,11 @@ test "a stall delivers its readings together at its end" {
   expect lens_readings("lens stall at 1s for 2s") == expected
 }
 
+test "stalls that meet or overlap act as one" {
+  expect lens_readings("lens stall at 2s for 1s\nlens stall at 1s for {each(1s, 1.5s)}")
+    == lens_readings("lens stall at 1s for 2s")
+}
+
 test "a reset changes the stamps, and is counted" {
   before = lens_readings("")
   for at, reading in lens_readings("lens reset at 6s\nlens reset at 3s by -80ms") {
