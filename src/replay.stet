@@ -1,0 +1,82 @@
+// Plays one simulated take to both trackers.
+import ./camera { FrameResult, Sensor }
+import ./legacy { OldTracker }
+import ./stage { Stage }
+import ./takes { Take }
+import ./timing_buffer { may_blend }
+import ./tracker { Tracker }
+
+pub table Version | label: Str {
+  rust            | "old"
+  stet            | "new"
+}
+
+pub data Frame { exposure: Duration, old_result: FrameResult, new_result: FrameResult }
+
+pub fn Frame.result_of(self, version: Version) -> FrameResult {
+  match version {
+    :rust => @old_result
+    :stet => @new_result
+  }
+}
+
+pub type Replay { pub readonly plan: Take, pub readonly frames: List<Frame>, stage: Stage }
+  claim every sensor: Sensor { blends_safely(@frames, sensor) }
+  claim every sensor: Sensor { never_goes_back(@frames, sensor) }
+
+// The replacement never blends across a reset or a dropout.
+spec fn blends_safely(frames: [Frame], sensor: Sensor) -> Bool {
+  every frame in frames {
+    if frame.new_result.pairing(sensor) is some(pairing) { may_blend(pairing) }
+  }
+}
+
+// Its sample time never moves backward, even across frames that are missing.
+spec fn never_goes_back(frames: [Frame], sensor: Sensor) -> Bool {
+  every later in 0..frames.size {
+    every earlier in 0..later {
+      if frames[earlier].new_result.pairing(sensor) is some(first)
+          and frames[later].new_result.pairing(sensor) is some(second) {
+        first.sample_time() <= second.sample_time()
+      }
+    }
+  }
+}
+
+pub fn Replay.new(take plan: Take) -> Replay {
+  // Every frame of the take gets exactly one result, in order.
+  claim result.frames.size == (old plan).frame_count()
+  claim every number, frame in result.frames { frame.exposure == (old plan).exposure(number) }
+
+  var stage = Stage(plan), old_tracker = OldTracker.new(), new_tracker = Tracker()
+  var frames = List<Frame>()
+  frames.reserve(plan.frame_count())
+  for number in 0..plan.frame_count() {
+    invariant every sensor: Sensor {
+      blends_safely(frames, sensor) and never_goes_back(frames, sensor)
+    }
+
+    invariant every sensor: Sensor {
+      every frame in frames {
+        if frame.new_result.pairing(sensor) is some(pairing) {
+          pairing.sample_time() <= new_tracker.reached(sensor)
+        }
+      }
+    }
+
+    exposure = plan.exposure(number)
+    input = stage.next_input(exposure)
+    frames.push(Frame {
+      exposure,
+      old_result: old_tracker.track(input),
+      new_result: new_tracker.track(input),
+    })
+  }
+
+  Replay { plan, frames, stage }
+}
+
+// Returns the moment that a frame's sample really shows, or none if it's missing.
+pub fn Replay.true_time(self, frame: Frame, version: Version, sensor: Sensor) -> Duration? {
+  @stage.true_time(sensor, try frame.result_of(version).pairing(sensor))
+}
