@@ -20,7 +20,11 @@ pub fn Frame.result_of(self, version: Version) -> FrameResult {
   }
 }
 
-pub type Replay { pub readonly plan: Take, pub readonly frames: List<Frame>, stage: Stage }
+pub type Replay {
+  pub readonly plan: Take,
+  pub readonly frames: List<Frame>,
+  pub readonly stage: Stage,
+}
   claim every sensor: Sensor { blends_safely(@frames, sensor) }
   claim every sensor: Sensor { never_goes_back(@frames, sensor) }
 
@@ -79,4 +83,9 @@ pub fn Replay.new(take plan: Take) -> Replay {
 // Returns the moment that a frame's sample really shows, or none if it's missing.
 pub fn Replay.true_time(self, frame: Frame, version: Version, sensor: Sensor) -> Duration? {
   @stage.true_time(sensor, try frame.result_of(version).pairing(sensor))
+}
+
+// Returns how far a frame's sample is from its exposure. It's negative if the sample lags.
+pub fn Replay.timing_error(self, frame: Frame, version: Version, sensor: Sensor) -> Duration? {
+  @true_time(frame, version, sensor).map(shown => shown - frame.exposure)
 }

@@ -1,0 +1,31 @@
+// Finds the frames where the two trackers differ.
+import ./camera { Sensor }
+import ./replay { Frame, Replay }
+
+// Returns the numbers of the frames that differ, in order.
+pub fn differing_frames(replay: Replay, tolerance: Duration) -> List<Size> {
+  claim every number, frame in replay.frames {
+    result.has(number) == differs(replay, frame, tolerance)
+  }
+
+  var numbers = List<Size>()
+  for number, frame in replay.frames {
+    if differs(replay, frame, tolerance) { numbers.push(number) }
+  }
+
+  numbers
+}
+
+fn differs(replay: Replay, frame: Frame, tolerance: Duration) -> Bool {
+  sensor_differs(replay, frame, :position, tolerance)
+    or sensor_differs(replay, frame, :lens, tolerance)
+}
+
+// Two estimates of an offset are seldom equal, so weights count only beyond the tolerance.
+fn sensor_differs(replay: Replay, frame: Frame, sensor: Sensor, tolerance: Duration) -> Bool {
+  if frame.old_result.mark_of(sensor) != frame.new_result.mark_of(sensor) { return true }
+  before = frame.old_result.pairing(sensor) else return false
+  after = frame.new_result.pairing(sensor) else return false
+  apart = replay.stage.true_time(sensor, before) - replay.stage.true_time(sensor, after)
+  before.first != after.first or before.second != after.second or apart.abs() > tolerance
+}

@@ -1,0 +1,50 @@
+// Writes the comparison for people to read.
+import unicode
+import ./camera { Sensor }
+import ./comparison
+import ./replay { Frame, Replay, Version }
+
+pub fn text(replay: Replay, tolerance: Duration) -> Text {
+  differing = comparison.differing_frames(replay, tolerance)
+  var sections: List<Text> = ["Frames that differ: {differing.size} of {replay.frames.size}\n"]
+  if not differing.is_empty() { sections.push(frame_table(replay, differing)) }
+  sections.join("\n")
+}
+
+fn frame_table(replay: Replay, numbers: [Size]) -> Text {
+  var rows: List<List<Text>> = [
+    ["frame", "time", "", "result", "position", "error", "lens", "error"],
+  ]
+  for number in numbers {
+    frame = replay.frames[number]
+    exposure = "{frame.exposure.float_seconds().to_fixed(3)}s"
+    rows.push(["{number}", exposure] + result_cells(replay, frame, :rust))
+    rows.push(["", ""] + result_cells(replay, frame, :stet))
+  }
+
+  unicode.format_table(rows, [:right, :right, :left, :left, :left, :right, :left, :right])
+}
+
+fn result_cells(replay: Replay, frame: Frame, version: Version) -> List<Text> {
+  var cells: List<Text> = [version.label, frame.result_of(version).mark().name]
+  for sensor in Sensor.all {
+    cells.push(readings_used(frame.result_of(version), sensor))
+    cells.push(replay.timing_error(frame, version, sensor).map(signed_ms) else "")
+  }
+
+  cells
+}
+
+fn readings_used(frame: camera.FrameResult, sensor: Sensor) -> Text {
+  pairing = frame.pairing(sensor) else return "missing"
+  var used = "{pairing.first.number}"
+  if pairing.second != pairing.first { used.add("+{pairing.second.number}") }
+  if frame.mark_of(sensor) is :held { used.add(" held") }
+  if pairing.spans_reset() { used.add(" across reset") }
+  used
+}
+
+fn signed_ms(time: Duration) -> Text {
+  sign = if time < 0s { "-" } else { "+" }
+  "{sign}{(F64(time.abs().micros()) / 1000.0).to_fixed(1)}ms"
+}
