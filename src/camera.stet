@@ -36,6 +36,13 @@ pub fn Pairing.sample_time(self) -> Int {
 
 pub fn Pairing.spans_reset(self) -> Bool { @first.resets != @second.resets }
 
+// A blend may bridge this many lost readings. Any more are a dropout.
+pub const max_lost_readings = 2
+
+pub fn Pairing.spans_dropout(self) -> Bool {
+  Int(@second.number) - @first.number - 1 > max_lost_readings
+}
+
 pub data Sample<V> { pairing: Pairing, value: V }
 pub type Outcome<V> = measured(Sample<V>) | held(Sample<V>) | missing
 

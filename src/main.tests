@@ -13,6 +13,9 @@ const short_report = """
      12  1.200s  old  held      799+800   +0.0ms  299 held  -207.3ms
                  new  measured  799+800   +0.0ms  319+320     +0.0ms
 
+  Time to regain sync, to within 2ms      old      new
+  lens reset at 1s                    300.0ms  100.0ms
+
   """
 
 fn with_tool(scene: fn()) {

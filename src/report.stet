@@ -3,11 +3,13 @@ import unicode
 import ./camera { Sensor }
 import ./comparison
 import ./replay { Frame, Replay, Version }
+import ./sync
 
 pub fn text(replay: Replay, tolerance: Duration) -> Text {
   differing = comparison.differing_frames(replay, tolerance)
   var sections: List<Text> = ["Frames that differ: {differing.size} of {replay.frames.size}\n"]
   if not differing.is_empty() { sections.push(frame_table(replay, differing)) }
+  if not replay.plan.incidents.is_empty() { sections.push(recovery_table(replay, tolerance)) }
   sections.join("\n")
 }
 
@@ -44,7 +46,25 @@ fn readings_used(frame: camera.FrameResult, sensor: Sensor) -> Text {
   used
 }
 
+fn recovery_table(replay: Replay, tolerance: Duration) -> Text {
+  columns = Version.all.map(version => sync.recovery_times(replay, version, tolerance))
+  var rows: List<List<Text>> = [
+    row("Time to regain sync, to within {tolerance}", version => version.label),
+  ]
+  for index, incident in replay.plan.incidents {
+    rows.push(row("{incident}", version => columns[Int(version)][index].map(ms) else "never"))
+  }
+
+  unicode.format_table(rows, [:left, :right, :right])
+}
+
+// Returns a row with a cell for each tracker.
+fn row(take title: Text, cell: fn(Version) -> Text) -> List<Text> {
+  [title] + Version.all.map(cell)
+}
+
+fn ms(time: Duration) -> Text { "{(F64(time.micros()) / 1000.0).to_fixed(1)}ms" }
+
 fn signed_ms(time: Duration) -> Text {
-  sign = if time < 0s { "-" } else { "+" }
-  "{sign}{(F64(time.abs().micros()) / 1000.0).to_fixed(1)}ms"
+  if time < 0s { "-{ms(-time)}" } else { "+{ms(time)}" }
 }

@@ -1,9 +1,6 @@
 // The replacement timing buffer. It keeps one sensor's readings, and picks those for each frame.
-import ./camera { Outcome, Pairing, Reading, Sample, Weight, full_weight }
+import ./camera { Outcome, Pairing, Reading, Sample, Weight, full_weight, max_lost_readings }
 import ./clock_offset { ClockOffset }
-
-// A blend may bridge this many lost readings. Any more are a dropout.
-const max_lost_readings = 2
 
 // How old a reading may be, and still be held.
 const hold_limit = 250ms

@@ -1,0 +1,45 @@
+import ./takes
+
+fn settled(pattern: Str) -> List<Size> { settled_frames(pattern.bytes.map(mark => mark == '#')) }
+
+expect settled("") == []
+expect settled("####.######.") == [5, 6]
+expect settled("#..##") == [3, 4]
+
+// At 100 frames a second, each time is a multiple of 10 ms.
+fn recovery(description: Str, version: Version, tolerance: Duration = 2ms) -> List<Duration?> {
+  recovery_times(Replay(takes.parse("fps 100\n{description}")), version, tolerance)
+}
+
+test "both recover from a dropout with its first new reading" {
+  expect recovery("lens dropout at 1s for 2s", each(Version.all)) == [10ms]
+}
+
+test "after a reset, the old tracker waits for its thirtieth reading" {
+  description = "lens reset at 5s\nposition reset at 1s"
+  expect recovery(description, :rust) == [300ms, 120ms]
+  expect recovery(description, :stet) == [10ms, 10ms]
+}
+
+test "after a small reset, the old tracker's error has to decay to the tolerance" {
+  // It falls by 1/32 with each reading, so from 100 ms it takes 124 of them to reach 2 ms, and 73
+  // to reach 10 ms. The frame that shows that reading is exposed later by the same error.
+  description = "lens reset at 1s by 100ms"
+  expect recovery(description, :rust) == [1230ms]
+  expect recovery(description, :rust, tolerance: 10ms) == [730ms]
+  expect recovery(description, :stet) == [10ms]
+}
+
+test "an incident that interrupts a recovery lengthens it" {
+  expect recovery("lens reset at 1s\nlens dropout at 1.03s for 1s", :stet) == [1040ms, 10ms]
+}
+
+test "there's no recovery from a dropout that outlasts the take" {
+  expect recovery("lens dropout at 9s for 2s", each(Version.all)) == [none]
+}
+
+test "jitter can keep the old tracker from ever being in sync" {
+  description = "lens jitter 8ms\nlens dropout at 1s for 100ms"
+  expect recovery(description, :rust) == [none]
+  expect recovery(description, :stet) == [10ms]
+}
