@@ -11,6 +11,7 @@ import ./takes { Take }
 data Options {
   file: cli.File?,             // the take's description; without it, standard input is read
   tolerance: Tolerance = 2ms,  // how far apart two times may be, and still agree
+  summary: Bool,               // count the frames that differ, without listing them
 }
 
 type Tolerance = Duration where it >= 0s, "can't be negative"
@@ -34,7 +35,9 @@ fn main() -> u8 {
   }
 
   replay = Replay(plan)
-  io.with_stdout(add => add(report.text(replay, options.tolerance))) catch e {
+  io.with_stdout(
+    add => add(report.text(replay, options.tolerance, lists_frames: not options.summary))
+  ) catch e {
     return io.report(3, "camtrack: the output is incomplete: {e}")
   }
 

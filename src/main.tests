@@ -16,6 +16,16 @@ const short_report = """
   Time to regain sync, to within 2ms      old      new
   lens reset at 1s                    300.0ms  100.0ms
 
+  Frames                      old    new
+  measured                     17     19
+  held                          3      1
+  missing                       0      0
+  in sync                      17     19
+  blended across a reset        0      0
+  blended across a dropout      0      0
+  moved backward                0      0
+  worst measured error      0.0ms  0.0ms
+
   """
 
 fn with_tool(scene: fn()) {
@@ -26,6 +36,13 @@ test "a take is read from a file or from standard input" with scenarios {
   with_tool(() => {
     expect run_command("short.take") == CommandResult { stdout: short_report }
     expect run_command("", input: short_take) == CommandResult { stdout: short_report }
+  })
+}
+
+test "a summary leaves out only the list of frames" with scenarios {
+  sections = short_report.split_text("\n\n").filter(section => not section.starts_with("frame "))
+  with_tool(() => {
+    expect run_command("--summary short.take") == CommandResult { stdout: sections.join("\n\n") }
   })
 }
 

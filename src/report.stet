@@ -3,13 +3,15 @@ import unicode
 import ./camera { Sensor }
 import ./comparison
 import ./replay { Frame, Replay, Version }
+import ./scores { Score }
 import ./sync
 
-pub fn text(replay: Replay, tolerance: Duration) -> Text {
+pub fn text(replay: Replay, tolerance: Duration, lists_frames: Bool) -> Text {
   differing = comparison.differing_frames(replay, tolerance)
   var sections: List<Text> = ["Frames that differ: {differing.size} of {replay.frames.size}\n"]
-  if not differing.is_empty() { sections.push(frame_table(replay, differing)) }
+  if lists_frames and not differing.is_empty() { sections.push(frame_table(replay, differing)) }
   if not replay.plan.incidents.is_empty() { sections.push(recovery_table(replay, tolerance)) }
+  sections.push(score_table(replay, tolerance))
   sections.join("\n")
 }
 
@@ -49,18 +51,35 @@ fn readings_used(frame: camera.FrameResult, sensor: Sensor) -> Text {
 fn recovery_table(replay: Replay, tolerance: Duration) -> Text {
   columns = Version.all.map(version => sync.recovery_times(replay, version, tolerance))
   var rows: List<List<Text>> = [
-    row("Time to regain sync, to within {tolerance}", version => version.label),
+    row("Time to regain sync, to within {tolerance}", Version.all, version => version.label),
   ]
   for index, incident in replay.plan.incidents {
-    rows.push(row("{incident}", version => columns[Int(version)][index].map(ms) else "never"))
+    rows.push(row("{incident}", columns, times => times[index].map(ms) else "never"))
   }
 
   unicode.format_table(rows, [:left, :right, :right])
 }
 
+fn score_table(replay: Replay, tolerance: Duration) -> Text {
+  columns = Version.all.map(version => Score(replay, version, tolerance))
+  rows = [
+    row("Frames", Version.all, version => version.label),
+    row("measured", columns, score => "{score.measured}"),
+    row("held", columns, score => "{score.held}"),
+    row("missing", columns, score => "{score.missing}"),
+    row("in sync", columns, score => "{score.in_sync}"),
+    row("blended across a reset", columns, score => "{score.across_reset}"),
+    row("blended across a dropout", columns, score => "{score.across_dropout}"),
+    row("moved backward", columns, score => "{score.backward}"),
+    row("worst measured error", columns, score => score.worst_error.map(ms) else "none"),
+  ]
+
+  unicode.format_table(rows, [:left, :right, :right])
+}
+
 // Returns a row with a cell for each tracker.
-fn row(take title: Text, cell: fn(Version) -> Text) -> List<Text> {
-  [title] + Version.all.map(cell)
+fn row<T>(take title: Text, columns: [T], cell: fn(T) -> Text) -> List<Text> {
+  [title] + columns.map(cell)
 }
 
 fn ms(time: Duration) -> Text { "{(F64(time.micros()) / 1000.0).to_fixed(1)}ms" }
