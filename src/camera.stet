@@ -65,7 +65,7 @@ pub fn FrameResult.pairing(self, sensor: Sensor) -> Pairing? {
 
 pub type Mark = measured | held | missing
 
-fn Outcome.mark(self) -> Mark {
+pub fn Outcome.mark(self) -> Mark {
   match self {
     :measured(_) => :measured
     :held(_) => :held

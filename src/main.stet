@@ -3,6 +3,7 @@
 // Plays a simulated take to the older Rust tracker and to its replacement, and compares them.
 import cli
 import io
+import ./frame_log
 import ./replay { Replay }
 import ./report
 import ./takes { Take }
@@ -12,7 +13,8 @@ data Options {
   file: cli.File?,             // the take's description; without it, standard input is read
   tolerance: Tolerance = 2ms,  // how far apart two times may be, and still agree
   summary: Bool,               // count the frames that differ, without listing them
-}
+  csv: Bool,                   // print every frame's position and lens, in place of the report
+} where not (summary and csv), "--summary can't be used with --csv"
 
 type Tolerance = Duration where it >= 0s, "can't be negative"
 
@@ -25,6 +27,16 @@ fn read_take(file: cli.File?) -> Take {
   takes.parse(input.read_all().utf8_lossy())
 }
 
+fn print(replay: Replay, options: Options) {
+  io.with_stdout(add => {
+    if options.csv {
+      frame_log.write(replay, add)
+    } else {
+      add(report.text(replay, options.tolerance, lists_frames: not options.summary))
+    }
+  })
+}
+
 fn main() -> u8 {
   options = cli.read<Options>("camtrack") catch e { return cli.report(e) }
   plan = read_take(options.file) catch e {
@@ -34,10 +46,7 @@ fn main() -> u8 {
     }
   }
 
-  replay = Replay(plan)
-  io.with_stdout(
-    add => add(report.text(replay, options.tolerance, lists_frames: not options.summary))
-  ) catch e {
+  print(Replay(plan), options) catch e {
     return io.report(3, "camtrack: the output is incomplete: {e}")
   }
 

@@ -46,6 +46,12 @@ test "a summary leaves out only the list of frames" with scenarios {
   })
 }
 
+test "--csv prints a header, and two rows for each frame" with scenarios {
+  with_tool(() => {
+    expect run_command("--csv short.take").stdout.lines().size == 41
+  })
+}
+
 test "each mistake has its message and exit code" with scenarios {
   with_tool(() => {
     expect run_command("", input: "fps 24\naction!") == CommandResult {
@@ -56,5 +62,6 @@ test "each mistake has its message and exit code" with scenarios {
     expect run_command("x")
       == CommandResult { exit_code: 2, stderr: "camtrack: \"x\": no such file or folder\n" }
     expect run_command("short.take --tolerance -1ms").exit_code == 2
+    expect run_command("short.take --summary --csv").exit_code == 2
   })
 }
