@@ -44,7 +44,12 @@ fn readings_used(frame: camera.FrameResult, sensor: Sensor) -> Text {
   var used = "{pairing.first.number}"
   if pairing.second != pairing.first { used.add("+{pairing.second.number}") }
   if frame.mark_of(sensor) is :held { used.add(" held") }
-  if pairing.spans_reset() { used.add(" across reset") }
+  if pairing.spans_reset() {
+    used.add(" across reset")
+  } else if pairing.spans_dropout() {
+    used.add(" across dropout")
+  }
+
   used
 }
 
