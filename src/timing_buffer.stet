@@ -35,6 +35,8 @@ pub fn TimingBuffer.receive(edit self, take reading: Reading<V>) {
     run.clock.observe(reading.stamp, reading.arrival, follows_dropout)
     run.readings.push(reading)
   } else {
+    // A run that ends before it's locked can never be used.
+    if @runs.last() is some(ended) and not ended.clock.is_locked { _ = @runs.pop() }
     clock = ClockOffset(reading.stamp, reading.arrival)
     @runs.push(Run { resets: reading.id.resets, clock, readings: [reading] })
   }

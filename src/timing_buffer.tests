@@ -113,3 +113,9 @@ test "readings that the frames have passed are dropped" {
   expect shown(edit buffer, 9995ms) == "measured 9.995s"
   expect buffer.runs.map(run => run.readings.size) == [2]
 }
+
+test "a clock that's reset at every reading doesn't fill the buffer" {
+  var buffer = TimingBuffer<Duration>()
+  for number in 0..100 { feed(edit buffer, number, number, resets: number) }
+  expect buffer.runs.size == 1
+}
