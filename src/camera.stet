@@ -31,6 +31,8 @@ pub data Pairing { first: ReadingId, second: ReadingId, weight: Weight }
 // Returns the chosen sample time, in millionths of the interval between readings. It's counted
 // from the take's first reading, so unlike a stamp it means the same on both sides of a reset.
 pub fn Pairing.sample_time(self) -> Int {
+  claim result == @first.number * 1_000_000 + (@second.number - @first.number) * @weight
+
   Int(@first.number) * (full_weight - @weight) + Int(@second.number) * @weight
 }
 

@@ -8,12 +8,23 @@ pub fn differing_frames(replay: Replay, tolerance: Duration) -> List<Size> {
     result.has(number) == differs(replay, frame, tolerance)
   }
 
+  // Whatever the tolerance, a frame that's left out has the same marks and the same readings.
+  claim every number, frame in replay.frames {
+    result.has(number) or (is_paired_alike(frame, :position) and is_paired_alike(frame, :lens))
+  }
+
   var numbers = List<Size>()
   for number, frame in replay.frames {
     if differs(replay, frame, tolerance) { numbers.push(number) }
   }
 
   numbers
+}
+
+spec fn is_paired_alike(frame: Frame, sensor: Sensor) -> Bool {
+  frame.old_result.mark_of(sensor) == frame.new_result.mark_of(sensor)
+    and frame.old_result.pairing(sensor)?.first == frame.new_result.pairing(sensor)?.first
+    and frame.old_result.pairing(sensor)?.second == frame.new_result.pairing(sensor)?.second
 }
 
 fn differs(replay: Replay, frame: Frame, tolerance: Duration) -> Bool {
