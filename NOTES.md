@@ -11,3 +11,13 @@
 4. A frame is never called measured if it was made up across a dropout.
 5. The comparison is fair: both trackers get the same readings, none before it arrives, and both use the same blending.
 6. No frame where the two differ is left off the list.
+
+## Other rules
+- A frame differs if either sensor has a different mark or different readings, or if the two blends show moments further apart than the tolerance.
+- A sensor is in sync on a frame if it's measured, within the tolerance of the true time, and not blended across a reset or a dropout.
+- The time to regain sync runs from an incident's end to the first of five frames in a row on which that sensor is in sync, or fewer if the take ends first. A later incident can lengthen it, and "never" means not before the take ended.
+- The new tracker doesn't use a clock, at the start or after a reset, until two neighboring readings have arrived at about the pace that they were taken.
+- If a corrected offset would take the new tracker's sample back in time, it repeats its last sample, marked as held.
+- The sensors start two seconds before the first frame, and every take has the same camera move.
+- Readings arrive in order, with no fixed delay. No tracker could tell such a delay from a clock's offset, so it's taken to have been calibrated out.
+- If a take gives a setting twice, the later one counts. An incident has to start before the take ends.
