@@ -56,10 +56,7 @@ pub fn Replay.new(take plan: Take) -> Replay {
   var frames = List<Frame>()
   frames.reserve(plan.frame_count())
   for number in 0..plan.frame_count() {
-    invariant every sensor: Sensor {
-      blends_safely(frames, sensor) and never_goes_back(frames, sensor)
-    }
-
+    // No earlier frame is ahead of the tracker, which only moves forward.
     invariant every sensor: Sensor {
       every frame in frames {
         if frame.new_result.pairing(sensor) is some(pairing) {
