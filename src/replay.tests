@@ -74,6 +74,14 @@ test "it's accurate whenever it says measured, and says so away from trouble" (
   }
 }
 
+test "a reset inside back-to-back stalls gives no late sample that's called measured" {
+  stalls = "lens stall at 0s for 100ms\nlens stall at 100ms for 370ms"
+  replay = Replay(takes.parse("seed 0\nfps 60\nlens jitter 2ms\nlens reset at 0s\n{stalls}"))
+  for frame in replay.frames.filter(each => each.new_result.lens is :measured(_)) {
+    expect replay.timing_error(frame, :stet, :lens) is some(error) and error.abs() <= 2100us
+  }
+}
+
 test "the backdrop follows the camera through ten minutes of the worst drift" {
   replay = Replay(Take {
     length: 10m,
