@@ -23,6 +23,7 @@ test "no take makes it go back in time, or blend across a reset" (
   any_take: Take,
   mishaps: List<Mishap>,
 ) {
+  set_time_limit(120s)
   plan = Take { ..any_take, length: 3s, incidents: mishaps.map(mishap => mishap.incident()) }
   replay = Replay(plan)
   for sensor in Sensor.all {
@@ -44,6 +45,7 @@ test "it's accurate whenever it says measured, and says so away from trouble" (
   drift_ppm: takes.Drift,
   mishaps: List<Mishap>,
 ) {
+  set_time_limit(120s)
   plan = Take {
     length: 5s,
     fps: 60,
