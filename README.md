@@ -82,7 +82,7 @@ For every take that runs to its end:
 
 ## What's only tested
 
-- That the new tracker is accurate, recovers within a reading or two, and holds or misses a frame only near an incident. Generated takes check this against the simulation's true times, and check the rules about resets and moving backward that way too.
+- That at the default rates, with up to 2 ms of jitter, the new tracker is accurate, recovers within a reading or two, and holds or misses a frame only near an incident. Generated takes check this against the simulation's true times, and check the rules about resets and moving backward that way too.
 - That a sample's value is the blend of the two readings that it names.
 - The rest of the simulation, including its count of resets, reading a take, the recovery times, the totals and the CSV.
 - All of the Rust code. Its results are checked against their types on every call.
