@@ -48,3 +48,49 @@ test "a held sample names its one reading, and a missing one has empty cells" {
   expect rows[24][..19].join(",")
     == "11,1.100000,new,missing,missing,,,,,,,,,,,held,299,299,0.000000"
 }
+
+// The trackers disagree on much of this take, and each has samples of every kind.
+const troubled_take = """
+  length 3s
+  position jitter 3ms
+  position dropout at 300ms for 700ms
+  position reset at 2s by 50ms
+  lens loss 30
+  lens reset at 200ms
+  lens dropout at 1.5s for 700ms
+  """
+
+test "each row has its own tracker's marks, readings and weights" {
+  replay = Replay(takes.parse(troubled_take))
+  var reader = csv.named_reader(written(troubled_take), ',')
+  for frame in replay.frames {
+    for (tracker, tracked) in [("old", frame.old_result), ("new", frame.new_result)] {
+      expect reader.next()
+      expect reader.get("tracker") == tracker and reader.get("result") == tracked.mark().name
+      for sensor in Sensor.all {
+        cells = timing_columns.map(column => "{reader.get("{sensor.name}_{column}") else "absent"}")
+        expect cells[0] == tracked.mark_of(sensor).name
+        if tracked.pairing(sensor) is some(pairing) {
+          expect cells[1].to_int() == Int(pairing.first.number)
+          expect cells[2].to_int() == Int(pairing.second.number)
+          expect millionths(cells[3]) == pairing.weight
+          expect millionths(cells[4]) == replay.stage.true_time(sensor, pairing).micros()
+        } else {
+          expect cells[1..].all(cell => cell.is_empty())
+        }
+      }
+
+      if tracked.position is :measured(sample) | :held(sample) {
+        expect reader.get("x") == sample.value.x.to_fixed(3)
+      }
+
+      if tracked.lens is :measured(sample) | :held(sample) {
+        expect reader.get("focus") == sample.value.focus.to_fixed(3)
+      }
+    }
+  }
+
+  expect not reader.next()
+}
+
+fn millionths(cell: Str) -> Int? { cell.replace(".", "").to_int() }

@@ -1,4 +1,5 @@
 // These tests run the real main, and the real Rust module, on a simulated machine.
+import csv
 import server/scenarios { CommandResult, run_command }
 
 const short_take = "length 2s\nfps 10\nlens reset at 1s\n"
@@ -49,6 +50,70 @@ test "a summary leaves out only the list of frames" with scenarios {
 test "--csv prints a header, and two rows for each frame" with scenarios {
   with_tool(() => {
     expect run_command("--csv short.take").stdout.lines().size == 41
+  })
+}
+
+// More than a hundred of its frames differ at any tolerance, and more at each stricter one.
+const long_take = """
+  length 8s
+  fps 50
+  position jitter 1ms
+  lens rate 50
+  lens jitter 6ms
+  lens reset at 1s by 100ms
+  lens reset at 4s by -150ms
+  position dropout at 6s for 600ms
+  """
+
+// What the CSV says of one sensor on one frame. The time is in microseconds.
+data Logged { mark: Text, first: Text, second: Text, time: Int? }
+
+// Returns a list for each row of the CSV, with the position and then the lens.
+fn read_log(text: Str) -> List<List<Logged>> {
+  csv.rows(text, ',')[1..].map(cells => {
+    [4, 15].map(at => Logged {
+      mark: cells[at],
+      first: cells[at + 1],
+      second: cells[at + 2],
+      time: cells[at + 4].replace(".", "").to_int(),
+    })
+  })
+}
+
+fn agree(before: Logged, after: Logged, tolerance: Duration) -> Bool {
+  Logged { ..before, time: after.time } == after
+    and ((before.time else 0) - (after.time else 0)).abs() <= tolerance.micros()
+}
+
+test "the list has just the frames that differ in the CSV, at any tolerance" with scenarios {
+  (option, tolerance) =
+    each(("", 2ms), ("--tolerance 0s", 0s), ("--tolerance 500us", 500us), ("--tolerance 1h", 1h))
+  with_tool(() => {
+    log = read_log(run_command("--csv", input: long_take).stdout)
+    var expected = List<Int?>()
+    for number, rows in log.chunks(2).list() {
+      if [0, 1].any(sensor => not agree(rows[0][sensor], rows[1][sensor], tolerance)) {
+        expected.push(number)
+      }
+    }
+
+    sections = run_command(option, input: long_take).stdout.split_text("\n\n").list()
+    listed = sections[1].lines()[1..].chunks(2).map(lines => lines[0].words().first()?.to_int())
+    expect listed == expected and listed.size > 100
+    expect sections[0] == "Frames that differ: {expected.size} of 400"
+  })
+}
+
+test "the tolerance also decides what's in sync" with scenarios {
+  // The old tracker's error takes 1.23 s to fall to 2 ms, and 0.73 s to fall to 10 ms.
+  input = "length 3s\nfps 100\nlens reset at 1s by 100ms"
+  with_tool(() => {
+    lines = run_command("--summary --tolerance 10ms", input).stdout
+      .lines()
+      .map(line => line.words().list().join(" "))
+    expect lines.has("Time to regain sync, to within 10ms old new")
+    expect lines.has("lens reset at 1s by 100ms 730.0ms 10.0ms")
+    expect lines.has("in sync 227 299")
   })
 }
 

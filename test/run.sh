@@ -43,6 +43,17 @@ awk -F, '
   END { exit wrong || frames != 90000 }
 ' out
 
+# However long the list is, it has just the frames that differ in the CSV. At this tolerance, that's
+# wherever a sensor's mark, readings or time aren't the same.
+awk -F, '
+  { samples = $5 " " $6 " " $7 " " $9 " " $16 " " $17 " " $18 " " $20 }
+  $3 == "old" { old = samples }
+  $3 == "new" && samples != old { print $1 }
+' out > differing
+[ "$(wc -l < differing)" -gt 80000 ]
+expect_exit 0 "$PROGRAM" --tolerance 0s hour.take
+awk '$1 ~ /^[0-9]+$/ { print $1 }' out | cmp - differing
+
 # This is the longest take that's allowed.
 { cat "$takes/drift.take"; echo 'length 24h'; echo 'fps 1'; } > day.take
 expect_exit 0 "$PROGRAM" --summary day.take
