@@ -4,9 +4,10 @@ import ./replay { Frame, Replay }
 
 // Returns the numbers of the frames that differ, in order.
 pub fn differing_frames(replay: Replay, tolerance: Duration) -> List<Size> {
-  claim every number, frame in replay.frames {
-    result.has(number) == differs(replay, frame, tolerance)
-  }
+  claim result == range_list(0, replay.frames.size).filter(number => {
+    not (agree(replay, replay.frames[number], :position, tolerance)
+      and agree(replay, replay.frames[number], :lens, tolerance))
+  })
 
   // Whatever the tolerance, a frame that's left out has the same marks and the same readings.
   claim every number, frame in replay.frames {
@@ -19,6 +20,15 @@ pub fn differing_frames(replay: Replay, tolerance: Duration) -> List<Size> {
   }
 
   numbers
+}
+
+// This says what `sensor_differs` has to find, so the two mustn't share code.
+spec fn agree(replay: Replay, frame: Frame, sensor: Sensor, tolerance: Duration) -> Bool {
+  is_paired_alike(frame, sensor)
+    and if replay.true_time(frame, :rust, sensor) is some(before)
+        and replay.true_time(frame, :stet, sensor) is some(after) {
+          before - after <= tolerance and after - before <= tolerance
+        }
 }
 
 spec fn is_paired_alike(frame: Frame, sensor: Sensor) -> Bool {

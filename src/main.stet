@@ -3,9 +3,11 @@
 // Plays a simulated take to the older Rust tracker and to its replacement, and compares them.
 import cli
 import io
+import ./comparison
 import ./frame_log
 import ./replay { Replay }
 import ./report
+import ./sync
 import ./takes { Take }
 
 // Compares the old and new camera trackers on a simulated take.
@@ -28,6 +30,13 @@ fn read_take(file: cli.File?) -> Take {
 }
 
 fn print(replay: Replay, options: Options) {
+  // Frames are compared and judged only by the tolerance that was asked for.
+  claim before comparison.differing_frames(_, tolerance) { tolerance == options.tolerance }
+  claim before sync.is_in_sync(tolerance: tolerance) { tolerance == options.tolerance }
+  claim if succeeds and not options.csv {
+    io.printed() == report.text(replay, options.tolerance, not options.summary).bytes
+  }
+
   io.with_stdout(add => {
     if options.csv {
       frame_log.write(replay, add)

@@ -7,6 +7,12 @@ import ./scores { Score }
 import ./sync
 
 pub fn text(replay: Replay, tolerance: Duration, lists_frames: Bool) -> Text {
+  // The table is made of the whole list, and is left out only on request or if it's empty.
+  claim before frame_table(_, numbers) { numbers == comparison.differing_frames(replay, tolerance) }
+  claim frame_table called
+    == (lists_frames and not comparison.differing_frames(replay, tolerance).is_empty())
+  claim every frame_table(_, _) returned listing { result.contains(listing) }
+
   differing = comparison.differing_frames(replay, tolerance)
   var sections: List<Text> = ["Frames that differ: {differing.size} of {replay.frames.size}\n"]
   if lists_frames and not differing.is_empty() { sections.push(frame_table(replay, differing)) }
@@ -16,10 +22,20 @@ pub fn text(replay: Replay, tolerance: Duration, lists_frames: Bool) -> Text {
 }
 
 fn frame_table(replay: Replay, numbers: [Size]) -> Text {
+  // Below the heading, each frame has two rows, and the first begins with its number.
+  claim any unicode.format_table(rows, _) returned table_text {
+    table_text == result
+      and rows.size == 1 + 2 * numbers.size
+      and every at, number in numbers { rows[1 + 2 * at].first() == "{number}" }
+  }
+
   var rows: List<List<Text>> = [
     ["frame", "time", "", "result", "position", "error", "lens", "error"],
   ]
-  for number in numbers {
+  for done, number in numbers {
+    invariant rows.size == 1 + 2 * done
+    invariant every at in 0..done { rows[1 + 2 * at].first() == "{numbers[at]}" }
+
     frame = replay.frames[number]
     exposure = "{frame.exposure.float_seconds().to_fixed(3)}s"
     rows.push(["{number}", exposure] + result_cells(replay, frame, :rust))
