@@ -1,23 +1,7 @@
 // These tests judge the replacement by what really happened on the stage.
 import ./camera { Pairing }
-import ./takes { Incident, SensorSetup }
-
-// Generated takes are short and their times are coarse, so that incidents often meet.
-type Tenths = Int where 0 <= it < 30
-type Hundredths = Int where 1 <= it <= 150
-type Trouble = dropout(Hundredths) | stall(Hundredths) | reset_to_zero | reset_by(takes.Jump)
-data Mishap { sensor: Sensor, tenths: Tenths, trouble: Trouble }
-
-fn Mishap.incident(self) -> Incident {
-  fault: takes.Fault = match @trouble {
-    :dropout(length) => :dropout(10ms * length)
-    :stall(length) => :stall(10ms * length)
-    :reset_to_zero => :reset_to_zero
-    :reset_by(jump) => :reset_by(jump)
-  }
-
-  Incident { sensor: @sensor, start: 100ms * @tenths, fault }
-}
+import ./mishaps { Mishap }
+import ./takes { SensorSetup }
 
 test "no take makes it go back in time, or blend across a reset" (
   any_take: Take,

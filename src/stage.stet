@@ -35,7 +35,20 @@ type SimulatedSensor<V> {
   silent_until: Duration = -warm_up,
   last_arrival: Duration = -warm_up,
   in_flight: Deque<Reading<V>>,
+  sent: ProofOnly<List<Reading<V>>> = proof_only([]),  // every reading that wasn't lost
+  delivered: ProofOnly<List<Reading<V>>> = proof_only([]),
 }
+  // The cable neither drops a reading nor repeats one, and keeps them in order.
+  claim identical(@sent, @delivered + @in_flight.items())
+  claim every reading in @sent {
+    reading.id.number < @next_id.number and reading.arrival <= @last_arrival
+  }
+  claim every later in 0..@sent.size {
+    every earlier in 0..later {
+      @sent[earlier].id.number < @sent[later].id.number
+        and @sent[earlier].arrival <= @sent[later].arrival
+    }
+  }
 
 fn SimulatedSensor.new<V>(plan: Take, sensor: Sensor) -> SimulatedSensor<V> {
   setup = plan.setup(sensor)
@@ -63,15 +76,23 @@ fn SimulatedSensor.deliver(
   measure: fn(Duration) -> V,
 ) -> List<Reading<V>> {
   claim every reading in result { reading.arrival <= now }
+  claim identical(@delivered, old @delivered + result)
+  claim @is_caught_up(now)
 
   while @next_reading_time() <= now { @send_reading(measure) }
 
   var arrived = List<Reading<V>>()
   while @in_flight.first() is some(next) and next.arrival <= now {
+    @delivered = proof_only(@delivered + [next])
     arrived.push(@in_flight.remove(0))
   }
 
   arrived
+}
+
+// Each reading that hasn't been delivered arrives after `now`, or is only taken after it.
+spec fn SimulatedSensor.is_caught_up(self, now: Duration) -> Bool {
+  @next_reading_time() > now and every reading in @sent[@delivered.size..] { reading.arrival > now }
 }
 
 fn SimulatedSensor.next_reading_time(self) -> Duration {
@@ -79,6 +100,19 @@ fn SimulatedSensor.next_reading_time(self) -> Duration {
 }
 
 fn SimulatedSensor.send_reading(edit self, measure: fn(Duration) -> V) {
+  claim @next_id.number == old @next_id.number + 1
+  claim identical(@delivered, old @delivered)
+  claim identical(@sent, old @sent)
+    or (@sent.last() is some(reading)
+      and identical(@sent, old @sent + [reading])
+      and reading.id.number == old @next_id.number
+      and reading.arrival >= (old self).next_reading_time())
+
+  // Only the take's losses and dropouts keep a reading from being sent.
+  claim @sent.size > old @sent.size
+    or @setup.loss > 0
+    or (old self).next_reading_time() < @silent_until
+
   taken = @next_reading_time()
   while @upcoming.first() is some(next) and next.start <= taken { @suffer(@upcoming.remove(0)) }
   id = @next_id
@@ -91,7 +125,9 @@ fn SimulatedSensor.send_reading(edit self, measure: fn(Duration) -> V) {
 
   stamp = @schedule.counted_by(taken) + @clock_shift
   arrival = @cross_cable(taken + delay)
-  @in_flight.push_back(Reading { id, stamp, arrival, value: measure(taken) })
+  reading = Reading { id, stamp, arrival, value: measure(taken) }
+  @sent = proof_only(@sent + [reading])
+  @in_flight.push_back(reading)
 }
 
 // Returns when a reading arrives. A cable keeps its readings in order, and passes none in a stall.
@@ -153,6 +189,12 @@ pub fn Stage.new(plan: Take) -> Stage {
 pub fn Stage.next_input(edit self, exposure: Duration) -> FrameInput {
   claim every reading in result.positions { reading.arrival <= exposure + @delay }
   claim every reading in result.lenses { reading.arrival <= exposure + @delay }
+
+  // The frame is given all that has arrived since the last one, even at the very moment of drawing.
+  claim identical(@position.delivered, old @position.delivered + result.positions)
+  claim identical(@lens.delivered, old @lens.delivered + result.lenses)
+  claim @position.is_caught_up(exposure + @delay) and @lens.is_caught_up(exposure + @delay)
+  claim result.exposure == exposure and @delay == old @delay
 
   FrameInput {
     exposure,

@@ -1,3 +1,5 @@
+import ./mishaps { Mishap }
+
 // Returns all the lens readings that arrive by the end of the take.
 fn lens_readings(description: Str) -> List<Reading<Lens>> {
   plan = takes.parse(description)
@@ -78,5 +80,63 @@ test "a reset changes the stamps, and is counted" {
       } else {
         (2, reading.arrival - 6s)
       }
+  }
+}
+
+test "a reading that arrives just as a frame is drawn goes to that frame, and to no other" {
+  // The stall ends at 1.04s, when the frame that's exposed at 1s is drawn.
+  var stage = Stage(takes.parse("lens stall at 1s for 40ms"))
+  expect stage.next_input(1s - 1us).lenses.size == 300
+  expect stage.next_input(1s).lenses.map(reading => reading.arrival) == [1040ms; 4]
+  expect stage.next_input(1s).lenses.is_empty()
+}
+
+// A plain model of the incidents. Without them or jitter, a reading arrives as it's taken.
+fn after_incidents(prompt: Reading<Lens>, incidents: [Incident]) -> (ReadingId, Duration)? {
+  taken = prompt.arrival
+  if incidents.any(each => each.fault is :dropout(_) and each.start <= taken < each.end()) {
+    return none
+  }
+
+  stalls = incidents.filter(each => each.fault is :stall(_))
+  var arrival = taken
+  while stalls.first_where(each => each.start <= arrival < each.end()) is some(stall) {
+    arrival = stall.end()
+  }
+
+  resets =
+    incidents.count(each => each.start <= taken and each.fault is :reset_to_zero | :reset_by(_))
+  (ReadingId { number: prompt.id.number, resets }, arrival)
+}
+
+type SlowRate = Int where 1 <= it <= 300
+
+test "each frame gets the readings, and the counts of resets, that a plain model gives it" (
+  seed: Int,
+  delay: takes.Delay,
+  rate: SlowRate,
+  drift_ppm: takes.Drift,
+  loss: takes.Percent,
+  troubles: List<Mishap>,
+) {
+  calm = Take {
+    length: 4s,
+    fps: 25,
+    delay,
+    seed,
+    position: SensorSetup { rate: 1 },
+    lens: SensorSetup { rate, drift_ppm, loss },
+  }
+
+  plan = Take { ..calm, incidents: troubles.map(mishap => mishap.incident()) }
+  incidents = plan.incidents.filter(each => each.sensor == :lens)
+  var calm_stage = Stage(calm), stage = Stage(plan), last_drawn = -1h
+  expected = calm_stage.next_input(plan.length).lenses
+    .filter_map(reading => after_incidents(reading, incidents))
+  for number in 0..plan.frame_count() {
+    drawn = 40ms * number + delay
+    expect stage.next_input(40ms * number).lenses.map(reading => (reading.id, reading.arrival))
+      == expected.filter(((_, arrival)) => last_drawn < arrival <= drawn)
+    last_drawn = drawn
   }
 }
