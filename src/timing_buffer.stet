@@ -1,5 +1,7 @@
 // The replacement timing buffer. It keeps one sensor's readings, and picks those for each frame.
-import ./camera { Outcome, Pairing, Reading, Sample, Weight, full_weight, max_lost_readings }
+import ./camera {
+  Outcome, Pairing, Reading, ReadingId, Sample, Weight, full_weight, max_lost_readings,
+}
 import ./clock_offset { ClockOffset }
 
 // How old a reading may be, and still be held.
@@ -10,8 +12,27 @@ const hold_limit = 250ms
 type Run<V> { resets: Size, clock: ClockOffset, readings: List<Reading<V>> }
   claim every reading in @readings { reading.id.resets == @resets }
 
-pub type TimingBuffer<V> { runs: List<Run<V>>, latest: Sample<V>? }
+pub type TimingBuffer<V> {
+  runs: List<Run<V>>,
+  pub readonly latest: Sample<V>?,  // the last sample that it gave
+  pub readonly received: ProofOnly<List<Reading<V>>> = proof_only([]),
+}
   claim if @latest is some(sample) { may_blend(sample.pairing) }
+  claim every run in @runs {
+    every reading in run.readings { is_among(@received, reading.id, reading.value) }
+  }
+
+pub spec fn is_among<V>(readings: [Reading<V>], id: ReadingId, value: V) -> Bool {
+  any reading in readings { reading.id == id and identical(reading.value, value) }
+}
+
+// Nothing is made up for a held frame. It repeats the last sample, or shows one reading just as it
+// was received.
+pub spec fn may_hold<V>(sample: Sample<V>, latest: Sample<V>?, received: [Reading<V>]) -> Bool {
+  is_repeat = latest is some(last) and identical(sample, last)
+  id = sample.pairing.first
+  is_repeat or (sample.pairing.second == id and is_among(received, id, sample.value))
+}
 
 // Both readings are from one side of any reset, and there's no dropout between them.
 pub spec fn may_blend(pairing: Pairing) -> Bool {
@@ -28,8 +49,10 @@ pub spec fn TimingBuffer.reached(self) -> Int {
 
 // Readings have to be given in the order that they were taken.
 pub fn TimingBuffer.receive(edit self, take reading: Reading<V>) {
-  claim @reached() == old @reached()
+  claim identical(@latest, old @latest)
+  claim identical(@received, old @received + [reading])
 
+  @received = proof_only(@received + [reading])
   if edit @runs.last() is some(run) and run.is_continued_by(reading) {
     follows_dropout = not are_neighbors(run.readings[run.readings.size - 1], reading)
     run.clock.observe(reading.stamp, reading.arrival, follows_dropout)
@@ -55,6 +78,13 @@ pub fn TimingBuffer.choose<V: Copy + Owned>(
   claim @reached() >= old @reached()
   claim if result.pairing() is some(pairing) {
     may_blend(pairing) and pairing.sample_time() == @reached()
+  }
+
+  claim identical(@received, old @received)
+  claim if result is :held(sample) { may_hold(sample, old @latest, @received) }
+  claim match result {
+    :measured(sample) | :held(sample) => @latest is some(latest) and identical(latest, sample)
+    :missing => identical(@latest, old @latest)
   }
 
   outcome = @select(exposure, blend) else return @repeat_latest()

@@ -1,7 +1,7 @@
 // The replacement tracker: a new timing buffer for each sensor, with the older module's blending.
 import ./camera { FrameInput, FrameResult, Lens, Pose, Sensor }
 import ./legacy { Legacy }
-import ./timing_buffer { TimingBuffer, may_blend }
+import ./timing_buffer { TimingBuffer, is_among, may_blend, may_hold }
 
 pub type Tracker { positions: TimingBuffer<Pose>, lenses: TimingBuffer<Lens> }
 
@@ -24,6 +24,34 @@ pub fn Tracker.track(edit self, input: FrameInput) -> FrameResult {
       may_blend(pairing) and pairing.sample_time() == @reached(sensor)
     }
   }
+
+  claim identical(@positions.received, old @positions.received + input.positions)
+  claim identical(@lenses.received, old @lenses.received + input.lenses)
+
+  // A measured value is the older module's blend of the two readings that the sample names.
+  claim if result.position is :measured(sample) {
+    any Legacy.blend_poses(first, second, weight) returned value {
+      is_among(@positions.received, sample.pairing.first, first)
+        and is_among(@positions.received, sample.pairing.second, second)
+        and weight == sample.pairing.weight
+        and identical(value, sample.value)
+    }
+  }
+
+  claim if result.lens is :measured(sample) {
+    any Legacy.blend_lenses(first, second, weight) returned value {
+      is_among(@lenses.received, sample.pairing.first, first)
+        and is_among(@lenses.received, sample.pairing.second, second)
+        and weight == sample.pairing.weight
+        and identical(value, sample.value)
+    }
+  }
+
+  claim if result.position is :held(sample) {
+    may_hold(sample, old @positions.latest, @positions.received)
+  }
+
+  claim if result.lens is :held(sample) { may_hold(sample, old @lenses.latest, @lenses.received) }
 
   for reading in input.positions { @positions.receive(reading) }
   for reading in input.lenses { @lenses.receive(reading) }
