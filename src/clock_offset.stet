@@ -15,8 +15,8 @@ pub type ClockOffset {
   // Readings that come in one burst may all be equally stale, so they can't vouch for the offset.
   // It's locked once two neighbors have arrived at about the pace that they were taken.
   pub readonly is_locked: Bool,
-  last_stamp: Duration,
-  last_arrival: Duration,
+  pub readonly last_stamp: Duration,
+  pub readonly last_arrival: Duration,
 }
 
 pub fn ClockOffset.new(stamp: Duration, arrival: Duration) -> ClockOffset {
@@ -39,6 +39,9 @@ pub fn ClockOffset.observe(
 
   // However late a reading is, it raises the estimate by no more than drift could explain.
   claim @offset <= old @offset + (stamp - old @last_stamp) / 999 + 1us
+
+  // It's as high as those two limits allow, so it can't fall behind a slow clock.
+  claim @offset == arrival - stamp or @offset == old @offset + (stamp - old @last_stamp) / 999 + 1us
 
   elapsed = stamp - @last_stamp
   highest_possible = @offset + elapsed / counted_per_lost + 1us  // The division rounds down.

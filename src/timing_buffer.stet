@@ -11,6 +11,12 @@ const hold_limit = 250ms
 // needed, with its own offset, after the next has begun.
 type Run<V> { resets: Size, clock: ClockOffset, readings: List<Reading<V>> }
   claim every reading in @readings { reading.id.resets == @resets }
+  claim every later in 0..@readings.size {
+    every earlier in 0..later { @readings[earlier].stamp < @readings[later].stamp }
+  }
+  claim @readings.last() is some(last)
+    and @clock.last_stamp == last.stamp
+    and @clock.last_arrival == last.arrival
 
 pub type TimingBuffer<V> {
   runs: List<Run<V>>,
@@ -52,6 +58,8 @@ pub fn TimingBuffer.receive(edit self, take reading: Reading<V>) {
   claim identical(@latest, old @latest)
   claim identical(@received, old @received + [reading])
 
+  claim keeps(old @runs, reading, @runs)
+
   @received = proof_only(@received + [reading])
   if edit @runs.last() is some(run) and run.is_continued_by(reading) {
     follows_dropout = not are_neighbors(run.readings[run.readings.size - 1], reading)
@@ -86,6 +94,34 @@ pub fn TimingBuffer.choose<V: Copy + Owned>(
     :measured(sample) | :held(sample) => @latest is some(latest) and identical(latest, sample)
     :missing => identical(@latest, old @latest)
   }
+
+  // A measured sample has a reading on each side of the frame, by a clock that's locked.
+  claim if result is :measured(sample) {
+    any run in old @runs {
+      any at in 1..run.readings.size {
+        run.clock.is_locked
+          and run.readings[at - 1].id == sample.pairing.first
+          and run.readings[at].id == sample.pairing.second
+          and run.readings[at - 1].stamp <= run.clock.stamp_at(exposure) < run.readings[at].stamp
+      }
+    }
+  }
+
+  // The frame gets the best that its readings allow, and only the readings before those are
+  // dropped.
+  claim every index, run in old @runs {
+    every at in 0..run.readings.size {
+      if is_run_for(old @runs, index, exposure) and run.is_last_before(at, exposure) {
+        is_best(result, run.readings[at..], run.clock.stamp_at(exposure), old @reached())
+          and @runs.first() is some(kept)
+          and identical(kept.readings, run.readings[at..])
+          and kept.clock == run.clock
+          and identical(@runs[1..], (old @runs)[index + 1..])
+      }
+    }
+  }
+
+  claim if not (old @runs).any(run => run.reaches_back_to(exposure)) { identical(@runs, old @runs) }
 
   outcome = @select(exposure, blend) else return @repeat_latest()
   :measured(sample) | :held(sample) = outcome else return :missing
@@ -146,5 +182,81 @@ fn blended<V>(
   Sample {
     pairing: Pairing { first: first.id, second: second.id, weight },
     value: blend(first.value, second.value, weight),
+  }
+}
+
+// The rest of this file says what the code above has to do. It has its own conditions and
+// numbers, so that one slip can't change both.
+
+// The reading joins the last run or starts a new one, and no run that a frame could use is lost.
+spec fn keeps<V>(before: [Run<V>], reading: Reading<V>, after: [Run<V>]) -> Bool {
+  run = after.last() else return false
+  others = after[..after.size - 1]
+  is_fresh = identical(run.readings, [reading]) and not run.clock.is_locked
+  previous = before.last() else return is_fresh and others.is_empty()
+  last = previous.readings.last() else return false
+  older = before[..before.size - 1]
+  if reading.id.resets != last.id.resets or reading.stamp <= last.stamp {
+    return is_fresh and identical(others, if previous.clock.is_locked { before } else { older })
+  }
+
+  identical(others, older)
+    and identical(run.readings, previous.readings + [reading])
+    and run.clock.is_locked == (previous.clock.is_locked or may_lock(last, reading))
+}
+
+spec fn is_bridged<V>(first: Reading<V>, second: Reading<V>) -> Bool {
+  1 <= second.id.number - first.id.number <= 3
+}
+
+// Two neighbors arrived at about the pace that they were taken.
+spec fn may_lock<V>(first: Reading<V>, second: Reading<V>) -> Bool {
+  elapsed = second.stamp - first.stamp
+  is_bridged(first, second) and (second.arrival - first.arrival - elapsed).abs() <= elapsed / 2
+}
+
+// A frame belongs to the newest run whose clock is locked, and that has a reading as old as it.
+spec fn is_run_for<V>(runs: [Run<V>], index: Int, exposure: Duration) -> Bool {
+  0 <= index < runs.size
+    and runs[index].reaches_back_to(exposure)
+    and every newer in index + 1..runs.size { not runs[newer].reaches_back_to(exposure) }
+}
+
+spec fn Run.reaches_back_to(self, exposure: Duration) -> Bool {
+  @clock.is_locked and @readings.any(reading => reading.stamp <= @clock.stamp_at(exposure))
+}
+
+// By the run's clock, this is its last reading that wasn't taken after the exposure.
+spec fn Run.is_last_before(self, at: Int, exposure: Duration) -> Bool {
+  target = @clock.stamp_at(exposure)
+  0 <= at < @readings.size
+    and @readings[at].stamp <= target
+    and (at + 1 == @readings.size or target < @readings[at + 1].stamp)
+}
+
+// The target is after the first of these readings, and before any second. They're blended if they
+// can be, or else the first is held for up to 250 ms. But the sample time never goes back.
+spec fn is_best<V>(
+  outcome: Outcome<V>,
+  readings: [Reading<V>],
+  target: Duration,
+  reached: Int,
+) -> Bool {
+  first = readings.first() else return false
+  start = first.id.number * 1_000_000
+  if readings.get(1) is some(second) and is_bridged(first, second) and first.stamp < second.stamp {
+    weight = (target - first.stamp) * 1_000_000 / (second.stamp - first.stamp)
+    if start + (second.id.number - first.id.number) * weight < reached {
+      outcome is :held(sample) and sample.pairing.sample_time() == reached
+    } else {
+      outcome is :measured(sample)
+        and sample.pairing.first == first.id
+        and sample.pairing.second == second.id
+        and sample.pairing.weight == weight
+    }
+  } else if target - first.stamp <= 250ms {
+    outcome is :held(sample) and sample.pairing.sample_time() == max(start, reached)
+  } else {
+    outcome is :missing
   }
 }
