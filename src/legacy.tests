@@ -19,6 +19,28 @@ test "a pan through 180 degrees turns the short way" {
   expect Legacy.blend_poses(right, left, 750_000).pan == 179.0
 }
 
+type Degrees = Int where -180 <= it <= 180
+type ShortTurn = Int where -180 < it < 180
+
+test "each angle turns the short way, and stays within 180 degrees" (
+  from: Degrees,
+  turn: ShortTurn,
+  weight: Weight,
+) {
+  start = F64(from)
+  end = F64((from + turn + 180).floor_mod(360) - 180)
+  pose = Legacy.blend_poses(
+    Pose { ..origin, pan: start, tilt: start, roll: start },
+    Pose { ..origin, pan: end, tilt: end, roll: end },
+    weight,
+  )
+  expected = start + F64(turn * weight) / 1e6
+  for angle in [pose.pan, pose.tilt, pose.roll] {
+    expect angle.abs() <= 180.0
+    expect [-360.0, 0.0, 360.0].any(circle => (angle + circle - expected).abs() < 1e-9)
+  }
+}
+
 test "focus can be pulled to infinity" {
   near = Lens { focal_length: 20.0, focus: 1024.0 }
   far = Lens { focal_length: 40.0, focus: F64.infinity() }

@@ -1,6 +1,6 @@
 // Incidents for generated takes. Those are short and their times coarse, so incidents often meet.
 import ./camera { Sensor }
-import ./takes { Incident }
+import ./takes { Incident, SensorSetup, Take }
 
 pub type Tenths = Int where 0 <= it < 30
 pub type Hundredths = Int where 1 <= it <= 150
@@ -16,4 +16,32 @@ pub fn Mishap.incident(self) -> Incident {
   }
 
   Incident { sensor: @sensor, start: 100ms * @tenths, fault }
+}
+
+pub type SlowRate = Int where 1 <= it <= 300
+pub data Rig { rate: SlowRate, drift_ppm: takes.Drift, jitter: takes.Delay, loss: takes.Percent }
+
+// A take with any drift, jitter, loss and delay, whose rates are low enough to play it quickly.
+pub data SmallTake {
+  seed: Int,
+  delay: takes.Delay,
+  position: Rig,
+  lens: Rig,
+  mishaps: List<Mishap>,
+}
+
+pub fn SmallTake.plan(self) -> Take {
+  Take {
+    length: 4s,
+    fps: 25,
+    delay: @delay,
+    seed: @seed,
+    position: @position.setup(),
+    lens: @lens.setup(),
+    incidents: @mishaps.map(mishap => mishap.incident()),
+  }
+}
+
+fn Rig.setup(self) -> SensorSetup {
+  SensorSetup { rate: @rate, drift_ppm: @drift_ppm, jitter: @jitter, loss: @loss }
 }

@@ -52,6 +52,37 @@ pub fn Replay.new(take plan: Take) -> Replay {
   claim result.frames.size == (old plan).frame_count()
   claim every number, frame in result.frames { frame.exposure == (old plan).exposure(number) }
 
+  // For each frame the stage runs once, and then each tracker is given just what it gave.
+  claim before Stage.new(staged) { staged == plan }
+  claim before Stage.next_input(stage, exposure) {
+    stage.delay == plan.delay and exposure == plan.exposure(Stage.next_input.calls.size)
+  }
+
+  claim before OldTracker.track(_, input) {
+    OldTracker.track.calls.size + 1 == Stage.next_input.calls.size
+      and last Stage.next_input returned given
+      and identical(given, input)
+  }
+
+  claim before Tracker.track(_, input) {
+    Tracker.track.calls.size + 1 == Stage.next_input.calls.size
+      and last Stage.next_input returned given
+      and identical(given, input)
+  }
+
+  // Each frame has the two trackers' own results, and neither is restarted.
+  claim OldTracker.new.calls.size == 1 and Tracker.new.calls.size == 1
+  claim identical(
+    OldTracker.track.calls.map(call => call.result),
+    result.frames.map(frame => some(frame.old_result)),
+  )
+  claim Tracker.track.calls.size == result.frames.size
+  claim every frame in result.frames {
+    any Tracker.track(_, input) returned tracked {
+      input.exposure == frame.exposure and identical(tracked, frame.new_result)
+    }
+  }
+
   var stage = Stage(plan), old_tracker = OldTracker.new(), new_tracker = Tracker()
   var frames = List<Frame>()
   frames.reserve(plan.frame_count())

@@ -1,6 +1,7 @@
 // These tests judge the replacement by what really happened on the stage.
-import ./camera { Pairing }
-import ./mishaps { Mishap }
+import ./camera { Lens, Outcome, Pairing, Pose, Reading, Weight }
+import ./legacy { Legacy }
+import ./mishaps { Mishap, SmallTake }
 import ./takes { SensorSetup }
 
 test "no take makes it go back in time, or blend across a reset" (
@@ -92,5 +93,42 @@ test "both trackers are given the same readings" {
     input = second_stage.next_input(frame.exposure)
     expect frame.result_of(:rust) == old_tracker.track(input)
     expect frame.result_of(:stet) == new_tracker.track(input)
+  }
+}
+
+// Checks that a sample is one of the readings that have arrived, or the blend of two.
+fn expect_made_from<V: Equal + Copy + Shown>(
+  outcome: Outcome<V>,
+  arrived: [Reading<V>],
+  blend: fn(V, V, Weight) -> V,
+) {
+  :measured(sample) | :held(sample) = outcome else return
+  expect arrived.last_where(reading => reading.id == sample.pairing.first) is some(first)
+    and arrived.last_where(reading => reading.id == sample.pairing.second) is some(second)
+    and sample.value
+      == if first.id == second.id {
+        first.value
+      } else {
+        blend(first.value, second.value, sample.pairing.weight)
+      }
+}
+
+test "on any take, both blend readings that have arrived, and in the same way" (small: SmallTake) {
+  set_time_limit(120s)
+  replay = Replay(small.plan())
+  var second_stage = Stage(replay.plan)
+  var positions = List<Reading<Pose>>(), lenses = List<Reading<Lens>>()
+  for frame in replay.frames {
+    input = second_stage.next_input(frame.exposure)
+    positions += input.positions
+    lenses += input.lenses
+    for tracked in [frame.old_result, frame.new_result] {
+      expect_made_from(
+        tracked.position,
+        positions,
+        (a, b, weight) => Legacy.blend_poses(a, b, weight),
+      )
+      expect_made_from(tracked.lens, lenses, (a, b, weight) => Legacy.blend_lenses(a, b, weight))
+    }
   }
 }

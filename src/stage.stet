@@ -175,7 +175,11 @@ fn wave(time: Duration, period: Duration) -> F64 {
   (tau * time.float_seconds() / period.float_seconds()).sin()
 }
 
-pub type Stage { delay: Duration, position: SimulatedSensor<Pose>, lens: SimulatedSensor<Lens> }
+pub type Stage {
+  pub readonly delay: Duration,
+  position: SimulatedSensor<Pose>,
+  lens: SimulatedSensor<Lens>,
+}
 
 pub fn Stage.new(plan: Take) -> Stage {
   Stage {

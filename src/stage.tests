@@ -1,4 +1,4 @@
-import ./mishaps { Mishap }
+import ./mishaps { Mishap, SlowRate }
 
 // Returns all the lens readings that arrive by the end of the take.
 fn lens_readings(description: Str) -> List<Reading<Lens>> {
@@ -108,8 +108,6 @@ fn after_incidents(prompt: Reading<Lens>, incidents: [Incident]) -> (ReadingId, 
     incidents.count(each => each.start <= taken and each.fault is :reset_to_zero | :reset_by(_))
   (ReadingId { number: prompt.id.number, resets }, arrival)
 }
-
-type SlowRate = Int where 1 <= it <= 300
 
 test "each frame gets the readings, and the counts of resets, that a plain model gives it" (
   seed: Int,
