@@ -132,3 +132,116 @@ test "on any take, both blend readings that have arrived, and in the same way" (
     }
   }
 }
+
+// A reading that has arrived, with the moment that it was really taken.
+data Arrival { id: camera.ReadingId, taken: Duration, delay: Duration }
+
+fn new_arrivals(stage: Stage, input: camera.FrameInput, sensor: Sensor) -> List<Arrival> {
+  readings = match sensor {
+    :position => input.positions.map(reading => (reading.id, reading.arrival))
+    :lens => input.lenses.map(reading => (reading.id, reading.arrival))
+  }
+
+  readings.map(((id, arrival)) => {
+    taken = stage.true_time(sensor, Pairing { first: id, second: id, weight: 0 })
+    Arrival { id, taken, delay: arrival - taken }
+  })
+}
+
+// Returns how far a sample from this run of the clock may lag: as much as its newest reading was
+// delayed. Even after a stall, that's no more than the jitter, three readings and the worst drift.
+fn most_lag(plan: Take, sensor: Sensor, arrivals: [Arrival], resets: Size) -> Duration {
+  newest = arrivals.last_where(each => each.id.resets == resets) else panic("none has arrived")
+  setup = plan.setup(sensor)
+  drift = (newest.taken + 2s) / 499 + 1us * Int(newest.id.number)
+  min(newest.delay, setup.jitter + 3004ms / setup.rate + drift)
+}
+
+fn can_bridge(first: Arrival, second: Arrival) -> Bool {
+  first.id.resets == second.id.resets and second.id.number <= first.id.number + 3
+}
+
+// The readings around this span have all arrived, but for two in a row, and their clock can be
+// trusted.
+fn is_covered(arrivals: [Arrival], from: Duration, to: Duration) -> Bool {
+  start = arrivals.find_last_where(each => each.taken <= from) else return false
+  end = arrivals.partition_point(each => each.taken <= to)
+  if end == arrivals.size { return false }
+  is_unbroken = every at in start..end { can_bridge(arrivals[at], arrivals[at + 1]) }
+  is_unbroken and any at in 1..arrivals.size {
+    (first, second) = (arrivals[at - 1], arrivals[at])
+    first.id.resets == arrivals[start].id.resets
+      and can_bridge(first, second)
+      and (second.delay - first.delay).abs() < (second.taken - first.taken) * 45 / 100
+  }
+}
+
+// Returns how many samples had to be measured.
+fn expect_accuracy(plan: Take) -> Int {
+  replay = Replay(plan)
+  var covered = 0
+  for sensor in Sensor.all {
+    var second_stage = Stage(plan), arrivals = List<Arrival>()
+    for frame in replay.frames {
+      input = second_stage.next_input(frame.exposure)
+      arrivals += new_arrivals(second_stage, input, sensor)
+      is_measured = frame.new_result.mark_of(sensor) is :measured
+
+      // The offset is the newest reading's, and the clock may have drifted since the exposure.
+      slack = plan.delay / 999 + 10us
+      if is_measured and frame.new_result.pairing(sensor) is some(pairing) {
+        lag = frame.exposure - replay.stage.true_time(sensor, pairing)
+        expect -slack
+          <= lag
+          <= most_lag(plan, sensor, arrivals, pairing.first.resets) * 1002 / 1000 + slack
+      }
+
+      before = arrivals.last_where(each => each.taken <= frame.exposure) else continue
+      margin = most_lag(plan, sensor, arrivals, before.id.resets) * 1002 / 1000 + slack
+
+      // With more lag than a frame lasts, it may have to wait so as not to go back.
+      if margin + slack < plan.exposure(1)
+          and is_covered(arrivals, frame.exposure - margin, frame.exposure + slack) {
+        expect is_measured
+        covered += 1
+      }
+    }
+  }
+
+  covered
+}
+
+test "at any drift, delay, jitter and loss, it's accurate, and measures what it can" (
+  small: SmallTake,
+) {
+  set_time_limit(120s)
+  _ = expect_accuracy(small.plan())
+}
+
+// Generated losses and jitter are mostly too heavy to leave much to measure.
+type LightLoss = takes.Percent where it <= 30
+type LightJitter = takes.Delay where it <= 10ms
+
+test "it's the same where the jitter and the loss are light" (
+  small: SmallTake,
+  jitter: LightJitter,
+  loss: LightLoss,
+) {
+  set_time_limit(120s)
+  plan = small.plan()
+  _ = expect_accuracy(Take {
+    ..plan,
+    position: SensorSetup { ..plan.position, jitter, loss },
+    lens: SensorSetup { ..plan.lens, jitter, loss },
+  })
+}
+
+test "it's the same at the lowest and the highest rates" {
+  rates = each(
+    "fps 1\nlength 60s\ndelay 1s\nposition rate 1\nlens rate 2\nlens jitter 100ms",
+    "fps 1000\nlength 1s\ndelay 5ms\nposition rate 10000\nlens rate 1000\nlens jitter 300us",
+  )
+  trouble = "position drift -1000\nlens drift 1000\nlens loss 10\nposition reset at 500ms\nlens stall at 200ms for 100ms"
+  plan = takes.parse("{rates}\n{trouble}")
+  expect expect_accuracy(plan) > plan.frame_count() * 2 * 8 / 10
+}
