@@ -59,9 +59,24 @@ pub data FrameResult { position: Outcome<Pose>, lens: Outcome<Lens> }
 pub type Sensor = position | lens
 
 pub fn FrameResult.pairing(self, sensor: Sensor) -> Pairing? {
+  // The claims about a whole take see a frame through this, so it mustn't hide or swap a sample.
+  claim if sensor is :position {
+    has_pairing(@position, result)
+  } else {
+    has_pairing(@lens, result)
+  }
+
   match sensor {
     :position => @position.pairing()
     :lens => @lens.pairing()
+  }
+}
+
+spec fn has_pairing<V>(outcome: Outcome<V>, pairing: Pairing?) -> Bool {
+  if outcome is :measured(sample) | :held(sample) {
+    pairing == sample.pairing
+  } else {
+    pairing is none
   }
 }
 
@@ -76,6 +91,10 @@ pub fn Outcome.mark(self) -> Mark {
 }
 
 pub fn FrameResult.mark_of(self, sensor: Sensor) -> Mark {
+  claim (result is :measured)
+    == if sensor is :position { @position is :measured(_) } else { @lens is :measured(_) }
+  claim (result is :missing) == (@pairing(sensor) is none)
+
   match sensor {
     :position => @position.mark()
     :lens => @lens.mark()

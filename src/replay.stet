@@ -117,3 +117,17 @@ pub fn Replay.true_time(self, frame: Frame, version: Version, sensor: Sensor) ->
 pub fn Replay.timing_error(self, frame: Frame, version: Version, sensor: Sensor) -> Duration? {
   @true_time(frame, version, sensor).map(shown => shown - frame.exposure)
 }
+
+// The backdrop never shows an earlier moment of the stage's own time than it has already shown.
+pub proof fn true_time_never_goes_back(replay: Replay, sensor: Sensor, earlier: Size, later: Size) {
+  require earlier < later < replay.frames.size
+  claim if replay.true_time(replay.frames[earlier], :stet, sensor) is some(first)
+      and replay.true_time(replay.frames[later], :stet, sensor) is some(second) {
+    first <= second
+  }
+
+  if replay.frames[earlier].new_result.pairing(sensor) is some(first)
+      and replay.frames[later].new_result.pairing(sensor) is some(second) {
+    stage.true_time_keeps_order(replay.stage, sensor, first, second)
+  }
+}

@@ -14,6 +14,8 @@ type Schedule { start: Duration, rate: takes.Rate, drift_ppm: takes.Drift }
 
 // Converts a `Pairing.sample_time` to the true time on the stage's clock.
 fn Schedule.stage_time(self, sample_time: Size) -> Duration {
+  claim result == @start + 1us * (sample_time * 1_000_000 / (@rate * (1_000_000 + @drift_ppm)))
+
   micros = sample_time.mul_div(million, @rate * (million + @drift_ppm), :floor)
     else panic("drift changes a time by only a thousandth")
   @start + 1us * micros
@@ -213,4 +215,18 @@ pub fn Stage.true_time(self, sensor: Sensor, pairing: Pairing) -> Duration {
     :position => @position.schedule.stage_time(pairing.sample_time())
     :lens => @lens.schedule.stage_time(pairing.sample_time())
   }
+}
+
+pub proof fn true_time_keeps_order(stage: Stage, sensor: Sensor, first: Pairing, second: Pairing) {
+  claim if first.sample_time() <= second.sample_time() {
+    stage.true_time(sensor, first) <= stage.true_time(sensor, second)
+  }
+
+  schedule = if sensor is :position { stage.position.schedule } else { stage.lens.schedule }
+  pace = schedule.rate * (1_000_000 + schedule.drift_ppm)
+  division_keeps_order(first.sample_time() * 1_000_000, second.sample_time() * 1_000_000, pace)
+}
+
+proof fn division_keeps_order(low: Int, high: Int, divisor: Int) {
+  claim if 0 <= low <= high and divisor > 0 { low / divisor <= high / divisor }
 }

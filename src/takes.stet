@@ -35,7 +35,14 @@ pub fn Take.setup(self, sensor: Sensor) -> SensorSetup {
   }
 }
 
-pub fn Take.exposure(self, frame: Size) -> Duration { 1000s * frame / @fps.units }
+pub fn Take.exposure(self, frame: Size) -> Duration {
+  // It's the frame's number divided by the frame rate, rounded down to a microsecond.
+  claim if frame <= 24 * 3600 * 1000 {
+    result.micros() * @fps.units <= frame * 1_000_000_000 < (result.micros() + 1) * @fps.units
+  }
+
+  1000s * frame / @fps.units
+}
 
 // Counts the frames that are exposed before the take ends.
 pub fn Take.frame_count(self) -> Size {
