@@ -1,3 +1,4 @@
+import ./mishaps { SmallTake }
 import ./takes
 
 fn settled(pattern: Str) -> List<Size> { settled_frames(pattern.bytes.map(mark => mark == '#')) }
@@ -42,4 +43,44 @@ test "jitter can keep the old tracker from ever being in sync" {
   description = "lens jitter 8ms\nlens dropout at 1s for 100ms"
   expect recovery(description, :rust) == [none]
   expect recovery(description, :stet) == [10ms]
+}
+
+// This follows NOTES.md, and shares no rule with the code.
+fn plain_in_sync(
+  replay: Replay,
+  version: Version,
+  sensor: Sensor,
+  tolerance: Duration,
+) -> List<Bool> {
+  replay.frames.map(frame => {
+    tracked = if version is :rust { frame.old_result } else { frame.new_result }
+    pairing = tracked.pairing(sensor) else return false
+    tracked.mark_of(sensor) is :measured
+      and pairing.first.resets == pairing.second.resets
+      and pairing.second.number <= pairing.first.number + 3
+      and -tolerance <= replay.stage.true_time(sensor, pairing) - frame.exposure <= tolerance
+  })
+}
+
+test "recovery times agree with a plain search" (small: SmallTake) {
+  set_time_limit(120s)
+  replay = Replay(small.plan())
+  for tolerance in [0s, 2ms, 50ms, 2s] {
+    for version in Version.all {
+      by_sensor = Sensor.all.map(sensor => plain_in_sync(replay, version, sensor, tolerance))
+      expected = replay.plan.incidents.map(incident => {
+        in_sync = by_sensor[Int(incident.sensor)]
+        for number, frame in replay.frames {
+          is_settled = every at in number..min(number + 5, in_sync.size) { in_sync[at] }
+          if frame.exposure >= incident.end() and is_settled {
+            return some(frame.exposure - incident.end())
+          }
+        }
+
+        none
+      })
+
+      expect recovery_times(replay, version, tolerance) == expected
+    }
+  }
 }

@@ -66,5 +66,11 @@ expect_text err 'line 1: expected a frame rate'
 expect_exit 2 "$PROGRAM" missing
 expect_text err 'no such file or folder'
 
+# A list that couldn't be written mustn't pass for a whole one.
+for option in --csv --tolerance=2ms; do
+  expect_exit 3 sh -c '"$@" > /dev/full' sh "$PROGRAM" "$option" "$takes/short.take"
+  expect_text err 'the output is incomplete'
+done
+
 expect_exit 0 "$PROGRAM" --help
 expect_text out usage
