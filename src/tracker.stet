@@ -28,6 +28,20 @@ pub fn Tracker.track(edit self, input: FrameInput) -> FrameResult {
   claim identical(@positions.received, old @positions.received + input.positions)
   claim identical(@lenses.received, old @lenses.received + input.lenses)
 
+  // Each sensor's result is its buffer's choice for this exposure, once it has all the readings.
+  claim before TimingBuffer<Pose>.choose(buffer, exposure, _) {
+    exposure == input.exposure
+      and buffer.received.size == (old @positions.received).size + input.positions.size
+  }
+
+  claim before TimingBuffer<Lens>.choose(buffer, exposure, _) {
+    exposure == input.exposure
+      and buffer.received.size == (old @lenses.received).size + input.lenses.size
+  }
+
+  claim last TimingBuffer<Pose>.choose returned chosen and identical(chosen, result.position)
+  claim last TimingBuffer<Lens>.choose returned chosen and identical(chosen, result.lens)
+
   // A measured value is the older module's blend of the two readings that the sample names.
   claim if result.position is :measured(sample) {
     any Legacy.blend_poses(first, second, weight) returned value {
