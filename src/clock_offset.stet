@@ -10,6 +10,11 @@ pub const max_drift_ppm = 1000
 // The slowest clock loses a microsecond for each this many that it counts.
 const counted_per_lost = 1_000_000 / max_drift_ppm - 1
 
+type Carry = Int where 0 <= it <= counted_per_lost
+
+// Times are rounded, so the first rise from a reading's own offset gets an extra microsecond.
+const round_up = counted_per_lost
+
 pub type ClockOffset {
   pub readonly offset: Duration,
   // Readings that come in one burst may all be equally stale, so they can't vouch for the offset.
@@ -17,6 +22,9 @@ pub type ClockOffset {
   pub readonly is_locked: Bool,
   pub readonly last_stamp: Duration,
   pub readonly last_arrival: Duration,
+  // The counted microseconds that haven't yet let the offset rise. Rounding up at every reading
+  // would let a fast sensor's offset rise far faster than any drift.
+  carry: Carry = round_up,
 }
 
 pub fn ClockOffset.new(stamp: Duration, arrival: Duration) -> ClockOffset {
@@ -40,12 +48,17 @@ pub fn ClockOffset.observe(
   // However late a reading is, it raises the estimate by no more than drift could explain.
   claim @offset <= old @offset + (stamp - old @last_stamp) / 999 + 1us
 
-  // It's as high as those two limits allow, so it can't fall behind a slow clock.
-  claim @offset == arrival - stamp or @offset == old @offset + (stamp - old @last_stamp) / 999 + 1us
+  // Short of the reading's own offset, it rises by just that, and no rounding is gained or lost.
+  claim @offset == arrival - stamp or any rise: Int {
+    @offset == old @offset + 1us * rise
+      and rise * 999 + @carry == (stamp - old @last_stamp).micros() + old @carry
+  }
 
   elapsed = stamp - @last_stamp
-  highest_possible = @offset + elapsed / counted_per_lost + 1us  // The division rounds down.
+  counted = elapsed.micros() + @carry
+  highest_possible = @offset + 1us * counted.floor_div(counted_per_lost)
   @offset = min(arrival - stamp, highest_possible)
+  @carry = if @offset == arrival - stamp { round_up } else { counted.floor_mod(counted_per_lost) }
 
   is_on_pace = (arrival - @last_arrival - elapsed).abs() <= elapsed / 2
   if is_on_pace and not follows_dropout { @is_locked = true }

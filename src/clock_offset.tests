@@ -10,6 +10,13 @@ test "a reading that's seconds late barely moves it" {
   expect clock.offset == 11us
 }
 
+test "a burst raises it by the same, however many readings it has" {
+  interval = each(100us, 1ms, 10ms, 1s)
+  var clock = ClockOffset(0s, 0s)
+  for number in 1..=1s / interval { clock.observe(interval * number, 5s) }
+  expect clock.offset == 1002us
+}
+
 test "a burst doesn't lock it, and a reading on time does" {
   var clock = ClockOffset(0s, 1s)
   for number in 1..=100 { clock.observe(10ms * number, 1s) }

@@ -69,6 +69,15 @@ test "a reset inside back-to-back stalls gives no late sample that's called meas
   }
 }
 
+test "a fast sensor's burst lags by no more than drift could explain" {
+  // No prompt reading follows the three seconds of stale ones.
+  trouble = "lens stall at 0s for 3s\nlens dropout at 2.8s for 1s"
+  replay = Replay(takes.parse("length 3s\ndelay 500ms\nlens rate 10000\n{trouble}"))
+  frame = replay.frames[65]
+  expect frame.new_result.lens is :measured(_)
+  expect replay.timing_error(frame, :stet, :lens) is some(error) and error.abs() <= 3ms
+}
+
 test "the backdrop follows the camera through ten minutes of the worst drift" {
   replay = Replay(Take {
     length: 10m,
@@ -153,7 +162,7 @@ fn new_arrivals(stage: Stage, input: camera.FrameInput, sensor: Sensor) -> List<
 fn most_lag(plan: Take, sensor: Sensor, arrivals: [Arrival], resets: Size) -> Duration {
   newest = arrivals.last_where(each => each.id.resets == resets) else panic("none has arrived")
   setup = plan.setup(sensor)
-  drift = (newest.taken + 2s) / 499 + 1us * Int(newest.id.number)
+  drift = (newest.taken + 2s) / 499
   min(newest.delay, setup.jitter + 3004ms / setup.rate + drift)
 }
 
