@@ -3,6 +3,7 @@
 ## Open questions
 - **Do the real sensors say when their clock is reset?** A small reset looks just like a slow cable, so timestamps alone can't keep rule 2. Here each reading carries a count of its clock's resets, and a number that runs on through them. For a sensor with no such count, only a reset that makes its timestamps stand still or go back is noticed.
 - **Is the old module a fair stand-in?** The spec asks for it to be written, and doesn't say how it behaves. It's a conventional design: a running average of the offset, a filter for outliers and a ring buffer. It ignores the count of resets. The rules below bind the replacement, and the old module's breaches of them are counted.
+- **Should a dropout be measured in time as well as in readings?** Rule 4 counts three lost readings in a row as a dropout, and two are bridged, whatever lost them. That's a blend over 30 ms at the lens's default rate. But at one reading a second, with `delay 1s`, frames in a 2 s dropout can be called measured.
 
 ## Rules that must always hold
 1. Every frame gets exactly one result, marked as measured, held or missing.

@@ -73,18 +73,37 @@ Every frame's results are kept in memory. At the default rates, an hour's take n
 
 ## What's proved
 
-For every take that runs to its end:
-- Every frame gets exactly one result from each tracker, in order. It's marked measured just when both sensors are, missing just when either is, and otherwise held.
-- The new tracker never pairs two readings whose counts of clock resets differ, or that have more than two lost readings between them.
-- For each sensor, the new tracker's chosen sample time never moves backward, even across missing frames. That time is a place in the sensor's sequence of readings.
-- The simulation gives a frame no reading that arrives after it's drawn.
-- The list of differing frames has every frame where a sensor's mark or readings differ. Printing that list is only tested.
+These hold for every take that runs to its end.
+
+**Every frame**
+- It gets exactly one result from each tracker, in order. It's marked measured just when both sensors are, missing just when either is, and otherwise held.
+
+**The new tracker**
+- It never pairs two readings whose counts of clock resets differ, or that have more than two lost readings between them. That the simulation counts its resets rightly is only tested.
+- For each sensor, its sample time never moves backward, even across missing frames. That's so both as a place in the sensor's sequence of readings and by the stage's clock.
+- A measured value is what the Rust blending returned for the two received readings that the sample names, at the sample's weight. A held one is a received reading as it came, or the last sample again.
+- A measured sample has a reading on each side of the frame, by the tracker's estimate of the clock's offset. How close that estimate is to the truth is only tested.
+- It doesn't give up on a frame that it could serve. Once a clock is locked (NOTES.md), a frame between two readings that may be paired is measured, unless that would go back in time. With no such pair, the earlier reading is held for 250 ms, and after that the frame is missing. It drops only readings that a frame has passed, and those of a clock that was reset before it locked.
+
+**The comparison**
+- Each reading that the simulation sends goes to exactly one frame, if it arrives before the last is drawn. That's the first frame that's drawn at or after its arrival. Which readings are lost, and how long the rest take, is only tested.
+- For each frame, both trackers are called once with those same readings, and their own results are kept. What the Rust does with them is only tested.
+- The list has just the frames where a sensor's marks or readings differ, or its two times are further apart than `--tolerance`, each once and in order.
+- Unless `--summary` or `--csv` is given, a run that succeeds prints a table with two rows for each of those frames, the first beginning with its number. The other cells are only tested.
 
 ## What's only tested
 
-- That at the default rates, with up to 2 ms of jitter, the new tracker is accurate, recovers within a reading or two, and holds or misses a frame only near an incident. Generated takes check this against the simulation's true times, and check the rules about resets and moving backward that way too.
-- That a sample's value is the blend of the two readings that it names.
-- The rest of the simulation, including its count of resets, reading a take, the recovery times, the totals and the CSV.
-- All of the Rust code. Its results are checked against their types on every call.
+- The new tracker's accuracy, against the simulation's true times. Generated takes of a few seconds have up to 300 readings a second, and any drift, delay, jitter, loss and incidents. Two examples cover the lowest and highest rates.
+  - A measured sample lags by no more than its clock's newest reading was delayed, give or take drift. In a stall's burst, the limit is the jitter, three readings and the worst drift.
+  - A frame is measured if the readings around it have arrived, their clock has had the chance to lock, and that lag is shorter than a frame.
+  - At the default rates, with up to 2 ms of jitter, it recovers within a reading or two, and holds or misses a frame only near an incident.
+- That the old tracker blends readings that have arrived, with the same blending, on generated takes.
+- The simulation's dropouts, stalls and counts of resets, and the recovery times. Both are compared with plain models on generated takes.
+- The simulation's stamps, jitter and loss, reading a take, the totals, the CSV and the exit codes.
+- All of the Rust code, including the blend's arithmetic.
 
-Arithmetic and indexes that the compiler can't prove safe are checked at run time. NOTES.md has the open questions and the finer rules.
+## What's checked at run time
+
+The Rust code's results are checked against their types on every call. Arithmetic and indexes that the compiler can't prove safe are checked too, and a failure stops the program. It isn't proved that none fails, or that a take fits in memory.
+
+NOTES.md has the open questions and the finer rules.
