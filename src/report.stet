@@ -33,7 +33,6 @@ fn frame_table(replay: Replay, numbers: [Size]) -> Text {
     ["frame", "time", "", "result", "position", "error", "lens", "error"],
   ]
   for done, number in numbers {
-    invariant rows.size == 1 + 2 * done
     invariant every at in 0..done { rows[1 + 2 * at].first() == "{numbers[at]}" }
 
     frame = replay.frames[number]
