@@ -89,7 +89,7 @@ These hold for every take that runs to its end.
 - Each reading that the simulation sends goes to exactly one frame, if it arrives before the last is drawn. That's the first frame that's drawn at or after its arrival. Which readings are lost, and how long the rest take, is only tested.
 - For each frame, both trackers are called once with those same readings, and their own results are kept. What the Rust does with them is only tested.
 - The list has just the frames where a sensor's marks or readings differ, or its two times are further apart than `--tolerance`, each once and in order.
-- Unless `--summary` or `--csv` is given, a run that succeeds prints a table with two rows for each of those frames, the first beginning with its number. The other cells are only tested.
+- Unless `--summary` or `--csv` is given, the printed report has a table with two rows for each of those frames, the first beginning with its number. The other cells are only tested, and so is the way from the command line to the printing.
 
 ## What's only tested
 

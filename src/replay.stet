@@ -53,7 +53,7 @@ pub fn Replay.new(take plan: Take) -> Replay {
   claim every number, frame in result.frames { frame.exposure == (old plan).exposure(number) }
 
   // For each frame the stage runs once, and then each tracker is given just what it gave.
-  claim before Stage.new(staged) { staged == plan }
+  claim before Stage.new(staged) { staged == plan and Stage.new never called }
   claim before Stage.next_input(stage, exposure) {
     stage.delay == plan.delay and exposure == plan.exposure(Stage.next_input.calls.size)
   }
