@@ -45,6 +45,12 @@ test "jitter can keep the old tracker from ever being in sync" {
   expect recovery(description, :stet) == [10ms]
 }
 
+test "a lucky last frame isn't a recovery" {
+  // At this rate, the next reading arrives in time for fewer than half of the frames.
+  plan = takes.parse("seed 3\nlength {each(10s, 60s)}\nlens rate 10\nlens reset at 1s")
+  expect recovery_times(Replay(plan), each(Version.all), 2ms) == [none]
+}
+
 // This follows NOTES.md, and shares no rule with the code.
 fn plain_in_sync(
   replay: Replay,
