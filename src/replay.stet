@@ -27,6 +27,9 @@ pub type Replay {
 }
   claim every sensor: Sensor { blends_safely(@frames, sensor) }
   claim every sensor: Sensor { never_goes_back(@frames, sensor) }
+  claim every later in 0..@frames.size {
+    every earlier in 0..later { @frames[earlier].exposure <= @frames[later].exposure }
+  }
 
 // The replacement never blends across a reset or a dropout.
 spec fn blends_safely(frames: [Frame], sensor: Sensor) -> Bool {

@@ -24,20 +24,92 @@ pub fn is_in_sync(
 // Returns how long the tracker took to regain synchronization after the end of each of the take's
 // incidents, or none if it hadn't by the end of the take.
 pub fn recovery_times(replay: Replay, version: Version, tolerance: Duration) -> List<Duration?> {
-  settled_by_sensor = Sensor.all.map(sensor => {
-    in_sync = replay.frames.map(frame => is_in_sync(replay, frame, version, sensor, tolerance))
-    settled_frames(in_sync).map(number => replay.frames[number].exposure)
-  })
+  claim result.size == replay.plan.incidents.size
 
-  replay.plan.incidents.map(incident => {
-    settled = settled_by_sensor[Int(incident.sensor)]
-    next = settled.partition_point(exposure => exposure < incident.end())
-    settled.get(next).map(exposure => exposure - incident.end())
-  })
+  // A time is never given for a recovery that didn't happen.
+  claim every index, incident in replay.plan.incidents {
+    if result[index] is some(time) {
+      any number, frame in replay.frames {
+        frame.exposure >= incident.end()
+          and frame.exposure - incident.end() == time
+          and stays_in_sync(replay, number, version, incident.sensor, tolerance)
+      }
+    }
+  }
+
+  // Nor is an earlier recovery passed over.
+  claim every index, incident in replay.plan.incidents {
+    every number, frame in replay.frames {
+      if frame.exposure >= incident.end()
+          and stays_in_sync(replay, number, version, incident.sensor, tolerance) {
+        result[index] is some(time) and time <= frame.exposure - incident.end()
+      }
+    }
+  }
+
+  settled_by_sensor = Sensor.all.map(sensor => settled_times(replay, version, sensor, tolerance))
+  replay.plan.incidents.map(
+    incident => wait_for_next(settled_by_sensor[Int(incident.sensor)], incident.end())
+  )
+}
+
+// Returns how long it is until the first of these times that isn't before `from`.
+fn wait_for_next(times: [Duration], from: Duration) -> Duration? {
+  proved require times.is_sorted()
+  claim if result is some(wait) {
+    any time in times { time >= from and wait == time - from }
+  }
+
+  claim every time in times {
+    if time >= from { result is some(wait) and wait <= time - from }
+  }
+
+  times.get(times.partition_point(time => time < from)).map(time => time - from)
+}
+
+// Returns the exposures from which one sensor stays in sync.
+fn settled_times(
+  replay: Replay,
+  version: Version,
+  sensor: Sensor,
+  tolerance: Duration,
+) -> List<Duration> {
+  claim result.is_sorted()
+  claim every number, frame in replay.frames {
+    if stays_in_sync(replay, number, version, sensor, tolerance) { result.has(frame.exposure) }
+  }
+
+  claim every time in result {
+    any number, frame in replay.frames {
+      frame.exposure == time and stays_in_sync(replay, number, version, sensor, tolerance)
+    }
+  }
+
+  in_sync = replay.frames.map(frame => is_in_sync(replay, frame, version, sensor, tolerance))
+  settled_frames(in_sync).map(number => replay.frames[number].exposure)
+}
+
+// The sensor is in sync on this frame and on the next four.
+spec fn stays_in_sync(
+  replay: Replay,
+  number: Size,
+  version: Version,
+  sensor: Sensor,
+  tolerance: Duration,
+) -> Bool {
+  number + 5 <= replay.frames.size and every at in number..number + 5 {
+    is_in_sync(replay, replay.frames[at], version, sensor, tolerance)
+  }
 }
 
 // Returns the frames from which the tracker is in sync for long enough, or until the take ends.
 fn settled_frames(in_sync: [Bool]) -> List<Size> {
+  claim result.is_sorted()
+  claim every number: Size {
+    result.has(number)
+      == (number + 5 <= in_sync.size and every at in number..number + 5 { in_sync[at] })
+  }
+
   var numbers = List<Size>()
   for number in 0..in_sync.size {
     if not in_sync[number..].first_items(frames_to_settle).has(false) { numbers.push(number) }
