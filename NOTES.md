@@ -16,7 +16,7 @@
 ## Other rules
 - A frame differs if either sensor has a different mark or different readings, or if the two blends show moments further apart than the tolerance.
 - A sensor is in sync on a frame if it's measured, within the tolerance of the true time, and not blended across a reset or a dropout.
-- The time to regain sync runs from an incident's end to the first of five frames in a row on which that sensor is in sync, or fewer if the take ends first. A later incident can lengthen it, and "never" means not before the take ended.
+- The time to regain sync runs from an incident's end to the first of five frames in a row on which that sensor is in sync. A later incident can lengthen it. "Never" means that the take ended before there were five, as it always does after an incident in the last four frames.
 - The new tracker doesn't use a clock, at the start or after a reset, until two neighboring readings have arrived at about the pace that they were taken.
 - If a corrected offset would take the new tracker's sample back in time, it repeats its last sample, marked as held.
 - The sensors start two seconds before the first frame, and every take has the same camera move.

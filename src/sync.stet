@@ -102,7 +102,7 @@ spec fn stays_in_sync(
   }
 }
 
-// Returns the frames from which the tracker is in sync for long enough, or until the take ends.
+// Returns the frames from which the tracker is in sync for long enough.
 fn settled_frames(in_sync: [Bool]) -> List<Size> {
   claim result.is_sorted()
   claim every number: Size {
@@ -111,8 +111,8 @@ fn settled_frames(in_sync: [Bool]) -> List<Size> {
   }
 
   var numbers = List<Size>()
-  for number in 0..in_sync.size {
-    if not in_sync[number..].first_items(frames_to_settle).has(false) { numbers.push(number) }
+  for number in 0..in_sync.size - frames_to_settle + 1 {
+    if not in_sync[number..number + frames_to_settle].has(false) { numbers.push(number) }
   }
 
   numbers

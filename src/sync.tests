@@ -5,7 +5,8 @@ fn settled(pattern: Str) -> List<Size> { settled_frames(pattern.bytes.map(mark =
 
 expect settled("") == []
 expect settled("####.######.") == [5, 6]
-expect settled("#..##") == [3, 4]
+expect settled("#..##") == []
+expect settled("#..#####") == [3]
 
 // At 100 frames a second, each time is a multiple of 10 ms.
 fn recovery(description: Str, version: Version, tolerance: Duration = 2ms) -> List<Duration?> {
@@ -77,7 +78,7 @@ test "recovery times agree with a plain search" (small: SmallTake) {
       expected = replay.plan.incidents.map(incident => {
         in_sync = by_sensor[Int(incident.sensor)]
         for number, frame in replay.frames {
-          is_settled = every at in number..min(number + 5, in_sync.size) { in_sync[at] }
+          is_settled = every at in number..number + 5 { in_sync.get(at) == true }
           if frame.exposure >= incident.end() and is_settled {
             return some(frame.exposure - incident.end())
           }
