@@ -78,6 +78,13 @@ test "a fast sensor's burst lags by no more than drift could explain" {
   expect replay.timing_error(frame, :stet, :lens) is some(error) and error.abs() <= 3ms
 }
 
+test "no frame is measured in a slow sensor's long dropout" {
+  replay = Replay(takes.parse("delay 1s\nlens rate 1\nlens dropout at 3s for 2s"))
+  for frame in replay.frames.filter(each => 3s <= each.exposure < 5s) {
+    expect frame.new_result.mark_of(:lens) == :missing
+  }
+}
+
 test "the backdrop follows the camera through ten minutes of the worst drift" {
   replay = Replay(Take {
     length: 10m,

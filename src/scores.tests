@@ -30,6 +30,12 @@ test "a dropout is scored" {
   }
 }
 
+test "a blend across a slow sensor's long dropout is counted, and isn't in sync" {
+  old_score = score("delay 1s\nlens rate 1\nlens dropout at 3s for 2s", :rust)
+  expect old_score.across_dropout == 24
+  expect old_score.in_sync == old_score.measured - 24
+}
+
 test "a frame that's blended across both sensors' resets counts once" {
   description = "lens reset at 1s by 1ms\nposition reset at 1s by 1ms"
   expect score(description, :rust).across_reset == 1
