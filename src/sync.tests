@@ -1,5 +1,6 @@
-import ./mishaps { SmallTake }
-import ./takes
+import ./camera { Pairing }
+import ./mishaps { Mishap, SmallTake }
+import ./takes { SensorSetup, Take }
 
 fn settled(pattern: Str) -> List<Size> { settled_frames(pattern.bytes.map(mark => mark == '#')) }
 
@@ -88,6 +89,36 @@ test "recovery times agree with a plain search" (small: SmallTake) {
       })
 
       expect recovery_times(replay, version, tolerance) == expected
+    }
+  }
+}
+
+// At these rates, a dropout can last a long time and lose only a reading or two.
+type VerySlowRate = Int where 1 <= it <= 16
+
+test "a sample that was made up across a long dropout never passes for a good one" (
+  seed: Int,
+  rate: VerySlowRate,
+  drift_ppm: takes.Drift,
+  troubles: List<Mishap>,
+) {
+  setup = SensorSetup { rate, drift_ppm }
+  incidents = troubles.map(mishap => mishap.incident())
+  replay = Replay(Take { length: 5s, delay: 1s, seed, position: setup, lens: setup, incidents })
+  for dropout in incidents.filter(each => each.fault is :dropout(length) and length > 250ms) {
+    sensor = dropout.sensor
+    for frame in replay.frames {
+      for version in Version.all {
+        pairing = frame.result_of(version).pairing(sensor) else continue
+        from = replay.stage.true_time(sensor, Pairing { ..pairing, weight: 0 })
+        to = replay.stage.true_time(sensor, Pairing { ..pairing, weight: camera.full_weight })
+
+        // A dropout that falls between two readings loses nothing.
+        skips_reading = pairing.second.number > pairing.first.number + 1
+        if skips_reading and from < dropout.start and dropout.end() <= to {
+          expect version == :rust and not is_in_sync(replay, frame, version, sensor, 1h)
+        }
+      }
     }
   }
 }

@@ -107,6 +107,18 @@ pub fn TimingBuffer.choose<V: Copy + Owned>(
     }
   }
 
+  // If a reading was lost between the two, the gap that's made up is no longer than a hold.
+  claim if result is :measured(sample)
+      and sample.pairing.second.number > sample.pairing.first.number + 1 {
+    any run in old @runs {
+      any at in 1..run.readings.size {
+        run.readings[at - 1].id == sample.pairing.first
+          and run.readings[at].id == sample.pairing.second
+          and run.readings[at].stamp - run.readings[at - 1].stamp < 251ms
+      }
+    }
+  }
+
   // The frame gets the best that its readings allow, and only the readings before those are
   // dropped.
   claim every index, run in old @runs {
