@@ -3,13 +3,13 @@
 ## Open questions
 - **Do the real sensors say when their clock is reset?** A small reset looks just like a slow cable, so timestamps alone can't keep rule 2. Here each reading carries a count of its clock's resets, and a number that runs on through them. For a sensor with no such count, only a reset that makes its timestamps stand still or go back is noticed.
 - **Is the old module a fair stand-in?** The spec asks for it to be written, and doesn't say how it behaves. It's a conventional design: a running average of the offset, a filter for outliers and a ring buffer. It ignores the count of resets. The rules below bind the replacement, and the old module's breaches of them are counted.
-- **Should a dropout be measured in time as well as in readings?** Rule 4 counts three lost readings in a row as a dropout, and two are bridged, whatever lost them. That's a blend over 30 ms at the lens's default rate. But at one reading a second, with `delay 1s`, frames in a 2 s dropout can be called measured.
+- **How long a gap may be bridged?** The spec doesn't say, and rule 4's 250 ms is the limit on a hold. It only matters below 12 readings a second. At the default rates, a take's dropout that loses just one or two readings is still bridged, by a blend over at most 30 ms. The alternative is to bridge nothing, and hold a frame at every lost reading.
 
 ## Rules that must always hold
 1. Every frame gets exactly one result, marked as measured, held or missing.
 2. Samples from opposite sides of a clock reset are never blended.
 3. The chosen sample time never moves backward during a take, so the backdrop never shows an earlier moment than it has already shown.
-4. A frame is never called measured if it was made up across a dropout.
+4. A frame is never called measured if it was made up across a dropout. That means three or more lost readings in a row, or any that leave a gap of more than 250 ms.
 5. The comparison is fair: both trackers get the same readings, none before it arrives, and both use the same blending.
 6. No frame where the two differ is left off the list.
 

@@ -6,7 +6,7 @@ A digital backdrop has to follow the camera, though the position and lens readin
 |-|-|-|
 | Clock offset | A running average, which late readings drag along | The least delayed readings, with an allowance for drift |
 | Clock reset | Drops 29 readings as glitches, or drifts to the new offset | Starts a new offset at once, and keeps the old one for earlier frames |
-| Dropout | Holds for 500 ms, and blends across the gap when it ends | Holds for 250 ms, and bridges at most two lost readings |
+| Dropout | Holds for 500 ms, and blends across the gap when it ends | Holds for 250 ms, and bridges at most two lost readings, in a gap of up to 250 ms |
 | Blending | Rust | The same Rust code |
 
 ## Running it
@@ -79,7 +79,7 @@ These hold for every take that runs to its end.
 - It gets exactly one result from each tracker, in order. It's marked measured just when both sensors are, missing just when either is, and otherwise held.
 
 **The new tracker**
-- It never pairs two readings whose counts of clock resets differ, or that have more than two lost readings between them. That the simulation counts its resets rightly is only tested.
+- It never pairs two readings whose counts of clock resets differ, or that have more than two lost readings between them. If any are lost, a measured sample's two stamps are at most 250 whole milliseconds apart. That the simulation counts its resets rightly is only tested.
 - For each sensor, its sample time never moves backward, even across missing frames. That's so both as a place in the sensor's sequence of readings and by the stage's clock.
 - A measured value is what the Rust blending returned for the two received readings that the sample names, at the sample's weight. A held one is a received reading as it came, or the last sample again.
 - A measured sample has a reading on each side of the frame, by the tracker's estimate of the clock's offset. How close that estimate is to the truth is only tested.

@@ -38,11 +38,14 @@ pub fn Pairing.sample_time(self) -> Int {
 
 pub fn Pairing.spans_reset(self) -> Bool { @first.resets != @second.resets }
 
-// A blend may bridge this many lost readings. Any more are a dropout.
-pub const max_lost_readings = 2
+// A blend may bridge this many lost readings, in a gap that's this long. Any more is a dropout.
+const max_lost_readings = 2
+const max_gap = 250ms
 
-pub fn Pairing.spans_dropout(self) -> Bool {
-  Int(@second.number) - @first.number - 1 > max_lost_readings
+// `gap` is the time between the two readings on either side of the lost ones.
+pub fn is_dropout(lost: Int, gap: Duration) -> Bool {
+  // Stamps are rounded, so a microsecond mustn't decide.
+  lost > max_lost_readings or (lost > 0 and gap.ms() > max_gap.ms())
 }
 
 pub data Sample<V> { pairing: Pairing, value: V }

@@ -1,5 +1,5 @@
 // Plays one simulated take to both trackers.
-import ./camera { FrameResult, Sensor }
+import ./camera { FrameResult, Pairing, Sensor }
 import ./legacy { OldTracker }
 import ./stage { Stage }
 import ./takes { Take }
@@ -31,7 +31,7 @@ pub type Replay {
     every earlier in 0..later { @frames[earlier].exposure <= @frames[later].exposure }
   }
 
-// The replacement never blends across a reset or a dropout.
+// The replacement never blends across a reset, or across more than two lost readings.
 spec fn blends_safely(frames: [Frame], sensor: Sensor) -> Bool {
   every frame in frames {
     if frame.new_result.pairing(sensor) is some(pairing) { may_blend(pairing) }
@@ -119,6 +119,12 @@ pub fn Replay.true_time(self, frame: Frame, version: Version, sensor: Sensor) ->
 // Returns how far a frame's sample is from its exposure. It's negative if the sample lags.
 pub fn Replay.timing_error(self, frame: Frame, version: Version, sensor: Sensor) -> Duration? {
   @true_time(frame, version, sensor).map(shown => shown - frame.exposure)
+}
+
+// Readings that a tracker threw away count as lost too.
+pub fn Replay.spans_dropout(self, sensor: Sensor, pairing: Pairing) -> Bool {
+  steps = Int(pairing.second.number) - pairing.first.number
+  camera.is_dropout(lost: steps - 1, gap: 1s * steps / @plan.setup(sensor).rate)
 }
 
 // The backdrop never shows an earlier moment of the stage's own time than it has already shown.

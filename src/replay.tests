@@ -85,6 +85,13 @@ test "no frame is measured in a slow sensor's long dropout" {
   }
 }
 
+test "a gap of just 250 ms is bridged, however its stamps are rounded" {
+  // At these rates, that's one lost reading, or two.
+  lens = "lens rate {each(8, 12)}\nlens drift {each(-777, 0, 777)}\nlens loss 20"
+  plan = takes.parse("length 30s\ndelay 1s\nposition loss 100\n{lens}")
+  expect expect_accuracy(plan) > plan.frame_count() * 7 / 10
+}
+
 test "the backdrop follows the camera through ten minutes of the worst drift" {
   replay = Replay(Take {
     length: 10m,
@@ -174,7 +181,9 @@ fn most_lag(plan: Take, sensor: Sensor, arrivals: [Arrival], resets: Size) -> Du
 }
 
 fn can_bridge(first: Arrival, second: Arrival) -> Bool {
-  first.id.resets == second.id.resets and second.id.number <= first.id.number + 3
+  steps = Int(second.id.number) - first.id.number
+  first.id.resets == second.id.resets
+    and (steps == 1 or (steps <= 3 and second.taken - first.taken < 251ms))
 }
 
 // The readings around this span have all arrived, but for two in a row, and their clock can be

@@ -47,21 +47,21 @@ fn frame_table(replay: Replay, numbers: [Size]) -> Text {
 fn result_cells(replay: Replay, frame: Frame, version: Version) -> List<Text> {
   var cells: List<Text> = [version.label, frame.result_of(version).mark().name]
   for sensor in Sensor.all {
-    cells.push(readings_used(frame.result_of(version), sensor))
+    cells.push(readings_used(replay, frame.result_of(version), sensor))
     cells.push(replay.timing_error(frame, version, sensor).map(signed_ms) else "")
   }
 
   cells
 }
 
-fn readings_used(frame: camera.FrameResult, sensor: Sensor) -> Text {
+fn readings_used(replay: Replay, frame: camera.FrameResult, sensor: Sensor) -> Text {
   pairing = frame.pairing(sensor) else return "missing"
   var used = "{pairing.first.number}"
   if pairing.second != pairing.first { used.add("+{pairing.second.number}") }
   if frame.mark_of(sensor) is :held { used.add(" held") }
   if pairing.spans_reset() {
     used.add(" across reset")
-  } else if pairing.spans_dropout() {
+  } else if replay.spans_dropout(sensor, pairing) {
     used.add(" across dropout")
   }
 

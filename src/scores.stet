@@ -25,8 +25,12 @@ pub fn Score.new(replay: Replay, version: Version, tolerance: Duration) -> Score
     in_sync: replay.frames.count(
       frame => Sensor.all.all(sensor => sync.is_in_sync(replay, frame, version, sensor, tolerance))
     ),
-    across_reset: count_paired(replay, version, pairing => pairing.spans_reset()),
-    across_dropout: count_paired(replay, version, pairing => pairing.spans_dropout()),
+    across_reset: count_paired(replay, version, (_, pairing) => pairing.spans_reset()),
+    across_dropout: count_paired(
+      replay,
+      version,
+      (sensor, pairing) => replay.spans_dropout(sensor, pairing),
+    ),
     backward: count_backward(replay.frames, version),
     worst_error: Sensor.all.filter_map(sensor => worst_error(replay, version, sensor)).max(),
   }
@@ -36,11 +40,11 @@ fn count_marked(replay: Replay, version: Version, mark: Mark) -> Int {
   replay.frames.count(frame => frame.result_of(version).mark() == mark)
 }
 
-fn count_paired(replay: Replay, version: Version, is_counted: fn(Pairing) -> Bool) -> Int {
+fn count_paired(replay: Replay, version: Version, is_counted: fn(Sensor, Pairing) -> Bool) -> Int {
   replay.frames.count(frame => {
-    Sensor.all.any(
-      sensor => frame.result_of(version).pairing(sensor) is some(pairing) and is_counted(pairing)
-    )
+    Sensor.all.any(sensor => {
+      frame.result_of(version).pairing(sensor) is some(pairing) and is_counted(sensor, pairing)
+    })
   })
 }
 

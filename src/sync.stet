@@ -16,7 +16,7 @@ pub fn is_in_sync(
   outcome = frame.result_of(version)
   outcome.mark_of(sensor) is :measured
     and outcome.pairing(sensor) is some(pairing)
-    and not (pairing.spans_reset() or pairing.spans_dropout())
+    and not (pairing.spans_reset() or replay.spans_dropout(sensor, pairing))
     and replay.timing_error(frame, version, sensor) is some(error)
     and error.abs() <= tolerance
 }

@@ -63,9 +63,10 @@ fn plain_in_sync(
   replay.frames.map(frame => {
     tracked = if version is :rust { frame.old_result } else { frame.new_result }
     pairing = tracked.pairing(sensor) else return false
+    steps = Int(pairing.second.number) - pairing.first.number
     tracked.mark_of(sensor) is :measured
       and pairing.first.resets == pairing.second.resets
-      and pairing.second.number <= pairing.first.number + 3
+      and (steps == 1 or (steps <= 3 and 4 * steps <= replay.plan.setup(sensor).rate))
       and -tolerance <= replay.stage.true_time(sensor, pairing) - frame.exposure <= tolerance
   })
 }

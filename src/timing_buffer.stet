@@ -1,7 +1,5 @@
 // The replacement timing buffer. It keeps one sensor's readings, and picks those for each frame.
-import ./camera {
-  Outcome, Pairing, Reading, ReadingId, Sample, Weight, full_weight, max_lost_readings,
-}
+import ./camera { Outcome, Pairing, Reading, ReadingId, Sample, Weight, full_weight, is_dropout }
 import ./clock_offset { ClockOffset }
 
 // How old a reading may be, and still be held.
@@ -40,7 +38,7 @@ pub spec fn may_hold<V>(sample: Sample<V>, latest: Sample<V>?, received: [Readin
   is_repeat or (sample.pairing.second == id and is_among(received, id, sample.value))
 }
 
-// Both readings are from one side of any reset, and there's no dropout between them.
+// Both readings are from one side of any reset, with at most two lost between them.
 pub spec fn may_blend(pairing: Pairing) -> Bool {
   pairing.first.resets == pairing.second.resets
     and pairing.first.number <= pairing.second.number <= pairing.first.number + 3
@@ -178,7 +176,7 @@ fn Run.has_begun_by(self, exposure: Duration) -> Bool {
 
 fn are_neighbors<V>(first: Reading<V>, second: Reading<V>) -> Bool {
   lost = Int(second.id.number) - first.id.number - 1
-  0 <= lost <= max_lost_readings
+  lost >= 0 and not is_dropout(lost, second.stamp - first.stamp)
 }
 
 fn blended<V>(
@@ -218,7 +216,8 @@ spec fn keeps<V>(before: [Run<V>], reading: Reading<V>, after: [Run<V>]) -> Bool
 }
 
 spec fn is_bridged<V>(first: Reading<V>, second: Reading<V>) -> Bool {
-  1 <= second.id.number - first.id.number <= 3
+  steps = second.id.number - first.id.number
+  steps == 1 or (2 <= steps <= 3 and second.stamp - first.stamp < 251ms)
 }
 
 // Two neighbors arrived at about the pace that they were taken.
