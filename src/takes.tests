@@ -1,6 +1,10 @@
 expect parse("") == Take {}
 expect parse("\u{feff}# Only a comment.\r\n\r\n") == Take {}
 
+test "a comment ends at a lone carriage return" {
+  expect parse("# A short one.\rlength 2s\r") == Take { length: 2s }
+}
+
 test "every setting is read" {
   text = """
     length 1m30s  # a long one
