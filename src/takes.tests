@@ -38,6 +38,21 @@ test "an incident reads back as it's shown" (incident: Incident) {
   }
 }
 
+table LineEnding | characters: Str {
+  lf             | "\n"
+  cr_lf          | "\r\n"
+  cr             | "\r"
+}
+
+test "no line is lost or miscounted, however the lines end" (lines: List<(Incident, LineEnding)>) {
+  var text = "length 24h\n"
+  for (incident, ending) in lines { text.add("{incident} # a comment{ending.characters}") }
+
+  incidents = lines.map(line => line.0)
+  if incidents.all(incident => incident.start < 24h) { expect parse(text).incidents == incidents }
+  expect parse(text + "cut!") fails BadLine { number, .. } and number == lines.size + 2
+}
+
 test "a bad line is refused with its number and its problem" {
   (line, expected) = each(
     ("lenght 5s", Problem.unknown_line),
