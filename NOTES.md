@@ -22,3 +22,4 @@
 - The sensors start two seconds before the first frame, and every take has the same camera move.
 - Readings arrive in order, with no fixed delay. No tracker could tell such a delay from a clock's offset, so it's taken to have been calibrated out.
 - If a take gives a setting twice, the later one counts. An incident has to start before the take ends.
+- A take's lines may end in LF, CR LF or CR.

@@ -88,7 +88,7 @@ pub data BadLine { number: Int, problem: Problem }
 
 pub fn parse(text: Str) -> Take {
   var plan = Take {}, incident_lines = List<Int>()
-  for index, line in text.trim_prefix("\u{feff}").lines() {
+  for index, line in text.replace("\r\n", "\n").replace("\r", "\n").lines() {
     (content, _comment) = line.cut('#')
     plan.apply(content.words().list()) catch problem { fail BadLine { number: index + 1, problem } }
 
