@@ -1,4 +1,5 @@
 import ./camera { FrameResult, Lens, ReadingId, Sample }
+import ./mishaps { SmallTake }
 import ./takes
 
 fn score(description: Str, version: Version) -> Score {
@@ -67,4 +68,71 @@ fn frame_showing(number: u32?) -> Frame {
 test "a step back is counted even across a missing frame, and standing still isn't" {
   shown: List<u32?> = [5, 5, 9, 7, 8, none, 6]
   expect count_backward(shown.map(frame_showing), :rust) == 2
+}
+
+// Returns how many frames have a sample, from either sensor, for which the rule holds.
+fn frames_where(replay: Replay, version: Version, rule: fn(Int, Sensor, Pairing) -> Bool) -> Int {
+  var numbers = Set<Int>()
+  for sensor in [Sensor.position, :lens] {
+    for number, frame in replay.frames {
+      pairing = frame.result_of(version).pairing(sensor) else continue
+      if rule(number, sensor, pairing) { numbers.add(number) }
+    }
+  }
+
+  numbers.size
+}
+
+fn plain_score(replay: Replay, version: Version, tolerance: Duration) -> Score {
+  results = replay.frames.map(frame => frame.result_of(version))
+  var errors = List<Duration>()
+  for number, tracked in results {
+    for sensor in [Sensor.position, :lens] {
+      if tracked.mark_of(sensor) is :measured and tracked.pairing(sensor) is some(pairing) {
+        errors.push((replay.stage.true_time(sensor, pairing) - replay.plan.exposure(number)).abs())
+      }
+    }
+  }
+
+  Score {
+    measured: results.count(tracked => tracked.mark() is :measured),
+    held: results.count(tracked => tracked.mark() is :held),
+    missing: results.count(tracked => tracked.mark() is :missing),
+    in_sync: replay.frames.count(frame => {
+      sync.is_in_sync(replay, frame, version, :position, tolerance)
+        and sync.is_in_sync(replay, frame, version, :lens, tolerance)
+    }),
+    across_reset: frames_where(
+      replay,
+      version,
+      (_, _, pairing) => pairing.first.resets < pairing.second.resets,
+    ),
+    across_dropout: frames_where(
+      replay,
+      version,
+      (_, sensor, pairing) => replay.spans_dropout(sensor, pairing),
+    ),
+    backward: frames_where(replay, version, (number, sensor, pairing) => {
+      results[..number].filter_map(tracked => tracked.pairing(sensor)).last() is some(previous)
+        and pairing.sample_time() < previous.sample_time()
+    }),
+    worst_error: errors.max(),
+  }
+}
+
+test "on any take, the totals agree with a plain count" (small: SmallTake) {
+  set_time_limit(120s)
+  replay = Replay(small.plan())
+  for version in Version.all {
+    expect Score(replay, version, 20ms) == plain_score(replay, version, 20ms)
+  }
+}
+
+test "the old tracker's step back is counted for either sensor" {
+  // Its ring buffer is shorter than this delay, so it holds a reading from a second ahead. In the
+  // dropout, the frames catch up with the buffer, and it goes back to measure them.
+  sensor = each("position", "lens")
+  description = "delay 1s\n{sensor} rate 2000\n{sensor} dropout at 2s for 1s"
+  expect score(description, :rust).backward == 1
+  expect score(description, :stet).backward == 0
 }
