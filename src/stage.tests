@@ -25,6 +25,15 @@ test "a sample's true time lies between its readings" {
   expect stage.true_time(:lens, pairing) == first.arrival + 5ms
 }
 
+test "each sensor's clock has its own offset from the stage's" {
+  var stage = Stage(Take { seed: each(0..10) })
+  input = stage.next_input(0s)
+  position_ahead = input.positions[0].stamp - input.positions[0].arrival
+  lens_ahead = input.lenses[0].stamp - input.lenses[0].arrival
+  expect position_ahead > 1m and lens_ahead > 1m
+  expect (position_ahead - lens_ahead).abs() > 1s
+}
+
 test "a fast clock counts more than the stage's" {
   readings = lens_readings("lens drift 1000")
   expect readings[1001].arrival - readings[0].arrival == 10s

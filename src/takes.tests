@@ -26,6 +26,16 @@ test "every setting is read" {
   }
 }
 
+test "each setting goes to its own field, and its own sensor" (plan: Take) {
+  var text = "length {plan.length}\nfps {plan.fps}\ndelay {plan.delay}\nseed {plan.seed}\n"
+  for (name, setup) in [("position", plan.position), ("lens", plan.lens)] {
+    text.add("{name} rate {setup.rate}\n{name} drift {setup.drift_ppm}\n")
+    text.add("{name} jitter {setup.jitter}\n{name} loss {setup.loss}\n")
+  }
+
+  expect parse(text) == Take { ..plan, incidents: [] }
+}
+
 expect parse("lens stall at 12s for 300ms\nlength 20s").incidents
   == [Incident { sensor: :lens, start: 12s, fault: :stall(300ms) }]
 
