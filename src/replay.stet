@@ -51,6 +51,8 @@ spec fn never_goes_back(frames: [Frame], sensor: Sensor) -> Bool {
 }
 
 pub fn Replay.new(take plan: Take) -> Replay {
+  claim result.plan == old plan
+
   // Every frame of the take gets exactly one result, in order.
   claim result.frames.size == (old plan).frame_count()
   claim every number, frame in result.frames { frame.exposure == (old plan).exposure(number) }

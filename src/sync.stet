@@ -13,12 +13,30 @@ pub fn is_in_sync(
   sensor: Sensor,
   tolerance: Duration,
 ) -> Bool {
+  // The claims about recovery rely on this function, so its own follows NOTES.md.
+  spec tracked = if version is :rust { frame.old_result } else { frame.new_result }
+  claim result
+    == (tracked.mark_of(sensor) is :measured
+      and tracked.pairing(sensor) is some(pairing)
+      and is_unbroken(
+        pairing,
+        if sensor is :position { replay.plan.position.rate } else { replay.plan.lens.rate },
+      )
+      and -tolerance <= replay.stage.true_time(sensor, pairing) - frame.exposure <= tolerance)
+
   outcome = frame.result_of(version)
   outcome.mark_of(sensor) is :measured
     and outcome.pairing(sensor) is some(pairing)
     and not (pairing.spans_reset() or replay.spans_dropout(sensor, pairing))
     and replay.timing_error(frame, version, sensor) is some(error)
     and error.abs() <= tolerance
+}
+
+// There's no reset or dropout between the two readings, at this many readings a second.
+spec fn is_unbroken(pairing: camera.Pairing, rate: Int) -> Bool {
+  steps = pairing.second.number - pairing.first.number
+  pairing.first.resets == pairing.second.resets
+    and (steps <= 1 or (steps <= 3 and steps * 1000 < 251 * rate))
 }
 
 // Returns how long the tracker took to regain synchronization after the end of each of the take's
