@@ -41,14 +41,14 @@ moved backward                0      0
 worst measured error      0.0ms  0.0ms
 ```
 
-`503+504` gives the numbers of the two readings that were blended. The error is how far the moment that they really show is from the frame's exposure. A *measured* sample is blended from readings on both sides of the frame, a *held* one repeats an earlier reading, and a *missing* one has no value. A frame has the mark of its worse sensor.
+`503+504` gives the numbers of the two readings that were blended. The error is how far the moment that they really show is from the frame's exposure. A *measured* sample is blended from readings on both sides of the frame, a *held* one repeats an earlier reading, and a *missing* one has no value. A frame has the mark of its worse sensor. A blend across readings that the old tracker threw away counts as one across a dropout, as frame 16's does here.
 
     tmp/main takes/bad_day.take --summary           # leaves out the list of frames
     tmp/main takes/drift.take --tolerance 1ms       # is stricter than the usual 2ms
     tmp/main takes/bad_day.take --csv               # every frame's position and lens
     echo 'lens stall at 2s for 200ms' | tmp/main    # reads the take from standard input
 
-The CSV is in seconds, millimeters and degrees. The command exits with 0 whether or not the trackers differ, 1 for a mistake in the take, 2 for a wrong option or a file that can't be read, and 3 if output was lost.
+The CSV is in seconds, millimeters and degrees. The command exits with 0 whether or not the trackers differ, 1 for a mistake in the take, 2 for a wrong option or a file that can't be read, and 3 if output was lost. If its reader stops early, as `head` does, it exits quietly with 141.
 
 ## Describing a take
 
@@ -69,7 +69,7 @@ Each line has one setting or incident, and `#` begins a comment. Any line that b
 | `lens reset at 5s` | Its clock starts again from zero | | |
 | `lens reset at 5s by -80ms` | Its clock jumps | | -24h to 24h |
 
-Every frame's results are kept in memory. At the default rates, an hour's take needs about a second and 40 MB, and a day's about 20 seconds and 900 MB.
+Every frame's results are kept in memory. At the default rates, an hour's take needs about a second and 40 MB, and a day's about 20 seconds and 900 MB, or 2.3 GB if every frame is listed. That grows with the frame rate, so a day at 1000 frames a second would need over 25 GB. A stall also keeps all its readings, which can take 300 MB for each million.
 
 ## What's proved
 
@@ -80,16 +80,19 @@ These hold for every take that runs to its end.
 
 **The new tracker**
 - It never pairs two readings whose counts of clock resets differ, or that have more than two lost readings between them. If any are lost, a measured sample's two stamps are at most 250 whole milliseconds apart. That the simulation counts its resets rightly is only tested.
-- For each sensor, its sample time never moves backward, even across missing frames. That's so both as a place in the sensor's sequence of readings and by the stage's clock.
+- For each sensor, its sample time never moves backward, even across missing frames. That's so both as a place in the sensor's sequence of readings and by the stage's clock. That a reading's value is the camera's at that time is only tested.
 - A measured value is what the Rust blending returned for the two received readings that the sample names, at the sample's weight. A held one is a received reading as it came, or the last sample again.
 - A measured sample has a reading on each side of the frame, by the tracker's estimate of the clock's offset. How close that estimate is to the truth is only tested.
-- It doesn't give up on a frame that it could serve. Once a clock is locked (NOTES.md), a frame between two readings that may be paired is measured, unless that would go back in time. With no such pair, the earlier reading is held for 250 ms, and after that the frame is missing. It drops only readings that a frame has passed, and those of a clock that was reset before it locked.
+- It doesn't give up on a frame that it could serve. Once a clock is locked (NOTES.md), a frame between two readings that may be paired is measured, unless that would go back in time. With no such pair, the earlier reading is held for 250 ms, and after that the frame is missing. If no locked clock has a reading as old as the frame, the last sample is repeated, with no limit on its age, and that's only tested. It drops only readings that a frame has passed, and those of a clock that was reset before it locked.
 
 **The comparison**
 - Each reading that the simulation sends goes to exactly one frame, if it arrives before the last is drawn. That's the first frame that's drawn at or after its arrival. Which readings are lost, and how long the rest take, is only tested.
 - For each frame, both trackers are called once with those same readings, and their own results are kept. What the Rust does with them is only tested.
 - The list has just the frames where a sensor's marks or readings differ, or its two times are further apart than `--tolerance`, each once and in order.
 - Unless `--summary` or `--csv` is given, the printed report has a table with two rows for each of those frames, the first beginning with its number. The other cells are only tested, and so is the way from the command line to the printing.
+
+**The time to regain sync**
+- For each incident and tracker, it's the wait from the incident's end to the first of five frames in a row on which that sensor is in sync (NOTES.md). There's no time just if the take has no such five. The simulation's true times, which this is judged by, are only tested, and so is the printing.
 
 ## What's only tested
 
@@ -98,8 +101,8 @@ These hold for every take that runs to its end.
   - A frame is measured if the readings around it have arrived, their clock has had the chance to lock, and that lag is shorter than a frame.
   - At the default rates, with up to 2 ms of jitter, it recovers within a reading or two, and holds or misses a frame only near an incident.
 - That the old tracker blends readings that have arrived, with the same blending, on generated takes.
-- The simulation's dropouts, stalls and counts of resets, and the recovery times. Both are compared with plain models on generated takes.
-- The simulation's stamps, jitter and loss, reading a take, the totals, the CSV and the exit codes.
+- The simulation's dropouts, stalls and counts of resets, the report's rows and its totals. These are compared with plain models on generated takes.
+- The simulation's stamps, jitter and loss, reading a take, the CSV and the exit codes.
 - All of the Rust code, including the blend's arithmetic.
 
 ## What's checked at run time

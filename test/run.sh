@@ -72,5 +72,8 @@ for option in --csv --tolerance=2ms; do
   expect_text err 'the output is incomplete'
 done
 
+{ "$PROGRAM" --csv hour.take && echo 0 > code || echo $? > code; } | head -n 1 > out
+[ "$(cat code)" = 141 ]
+
 expect_exit 0 "$PROGRAM" --help
 expect_text out usage
