@@ -188,7 +188,10 @@ fn blended<V>(
   require first.stamp <= target < second.stamp
   proved require first.id.resets == second.id.resets
 
-  weight: Weight = (target - first.stamp) * full_weight / (second.stamp - first.stamp)
+  // An uncounted jump can put years between two stamps, which is too much to multiply a Duration.
+  (passed, gap) = (target - first.stamp, second.stamp - first.stamp)
+  weight: Weight = full_weight.mul_div(passed.micros(), gap.micros(), :floor)
+    else panic("the target is between the stamps")
   Sample {
     pairing: Pairing { first: first.id, second: second.id, weight },
     value: blend(first.value, second.value, weight),
@@ -256,7 +259,7 @@ spec fn is_best<V>(
   first = readings.first() else return false
   start = first.id.number * 1_000_000
   if readings.get(1) is some(second) and is_bridged(first, second) and first.stamp < second.stamp {
-    weight = (target - first.stamp) * 1_000_000 / (second.stamp - first.stamp)
+    weight = (target - first.stamp).micros() * 1_000_000 / (second.stamp - first.stamp).micros()
     if start + (second.id.number - first.id.number) * weight < reached {
       outcome is :held(sample) and sample.pairing.sample_time() == reached
     } else {

@@ -80,6 +80,13 @@ test "a stamp that doesn't advance is a reset, even if the sensor doesn't count 
   expect shown(edit buffer, 65ms) == "measured 65ms"
 }
 
+test "an uncounted jump forward is blended by its stamps, however long it is" {
+  var buffer = TimingBuffer<Duration>()
+  feed(edit buffer, 0, 5)
+  feed(edit buffer, 6, 9, ahead: each(24h, 1_800_000_000s, 4_000_000_000s))
+  expect buffer.choose(55ms, mix).pairing() is some(pairing) and pairing.weight == 999_999
+}
+
 test "the burst after a stall doesn't shift the frames" {
   var buffer = TimingBuffer<Duration>()
   feed(edit buffer, 0, 5)
