@@ -1,8 +1,4 @@
-fn parse(text: Str) -> Recording {
-  var recorded = Recording()
-  for line in text.lines() { recorded.add_lines(line) }
-  recorded
-}
+import ./logs { parse }
 
 test "each field goes to its own place, and each line to its own sensor" {
   recorded = parse("""
