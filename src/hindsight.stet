@@ -1,11 +1,40 @@
 // Estimates when a recording's readings were taken, from all of them. It only judges the trackers,
 // and they never see it.
-import ./camera { Reading }
+import ./camera { Pairing, Reading, ReadingId, full_weight }
 import ./recording { Log }
 
-// Returns each reading's time by the stage's clock.
-pub fn times<V>(log: Log<V>) -> List<Duration> {
-  lowered(latest_possible(log).map(nanos => 1us * nanos.floor_div(1000)))
+// One sensor's readings, with each one's time by the stage's clock.
+pub type Timeline<V> { pub readonly log: Log<V>, pub readonly times: List<Duration> }
+  claim @times.size == @log.readings.size and @times.is_sorted()
+
+pub fn Timeline.new<V>(take log: Log<V>) -> Timeline<V> {
+  times = lowered(latest_possible(log).map(nanos => 1us * nanos.floor_div(1000)))
+  Timeline { log, times }
+}
+
+// Returns the moment that a sample shows, which is between its readings' times by its weight.
+pub fn Timeline.time_of(self, pairing: Pairing) -> Duration {
+  from = @times[@index_of(pairing.first)]
+  to = @times[@index_of(pairing.second)]
+  passed = (to - from).micros().mul_div(pairing.weight, full_weight, :floor)
+    else panic("a weight is at most the whole")
+  from + 1us * passed
+}
+
+// Returns the time between two readings, for the rule on dropouts.
+pub fn Timeline.gap(self, first: ReadingId, second: ReadingId) -> Duration {
+  (from, to) = (@index_of(first), @index_of(second))
+  if first.resets != second.resets { return @times[to] - @times[from] }
+  @log.readings[to].stamp - @log.readings[from].stamp
+}
+
+fn Timeline.index_of(self, id: ReadingId) -> Size {
+  at = @log.readings.partition_point(reading => reading.id.number < id.number)
+  if @log.readings.get(at)?.id != id {
+    panic("a tracker names only the readings that it was given")
+  }
+
+  at
 }
 
 // No reading was taken after it arrived. So each one limits the others between the same resets, by

@@ -1,11 +1,13 @@
 import ./logs { Event }
 
 // Each line has a lens reading's RESETS, STAMP and ARRIVAL.
-fn lens_times(lines: [Str]) -> List<Duration> {
+fn lens_timeline(lines: [Str]) -> Timeline<camera.Lens> {
   var text = ""
   for number, line in lines { text.add("lens,{number},{line},50,3000\n") }
-  times(logs.parse(text).lenses)
+  Timeline(logs.parse(text).lenses)
 }
+
+fn lens_times(lines: [Str]) -> List<Duration> { lens_timeline(lines).times }
 
 expect lens_times([]) == []
 expect lens_times(["0,77,-3"]) == [-3s]
@@ -33,5 +35,26 @@ test "the furthest stamps and arrivals are exact" {
 
 test "on any recording, the times agree with a plain search" (events: List<Event>) {
   lines = logs.lines_of(:lens, events)
-  expect times(logs.recording_of(lines).lenses) == logs.plain_times(lines)
+  expect Timeline(logs.recording_of(lines).lenses).times == logs.plain_times(lines)
+}
+
+test "a sample's time is between its readings' times, rounded down" {
+  timeline = lens_timeline(["0,0,-1", "1,0,-0.99999", "2,0,0"])
+  ids = timeline.log.readings.map(reading => reading.id)
+  expect timeline.time_of(Pairing { first: ids[0], second: ids[1], weight: 199_999 }) == -1s + 1us
+  expect timeline.time_of(Pairing { first: ids[0], second: ids[2], weight: 250_000 }) == -750ms
+  expect timeline.time_of(Pairing { first: ids[2], second: ids[2], weight: 0 }) == 0s
+}
+
+test "a sample's time is exact across the longest jump" {
+  timeline = lens_timeline(["0,-4000000000,0", "0,4000000000,0"])
+  ids = timeline.log.readings.map(reading => reading.id)
+  expect timeline.time_of(Pairing { first: ids[0], second: ids[1], weight: 999_999 }) == -7992s
+}
+
+test "a gap is by the stamps, or by the times across a reset" {
+  timeline = lens_timeline(["0,10,0", "0,11,5", "0,3,6"])
+  ids = timeline.log.readings.map(reading => reading.id)
+  expect timeline.gap(ids[0], ids[1]) == 1s
+  expect timeline.gap(ids[1], ids[2]) == 4999ms
 }
