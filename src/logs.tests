@@ -98,3 +98,14 @@ pub fn plain_times(lines: [Line]) -> List<Duration> {
 
   List.filled_by(times.size, at => times[at..].min() else panic("it has its own"))
 }
+
+pub fn has_dropout_between(lines: [Line], times: [Duration], first: Int, second: Int) -> Bool {
+  lost = lines[second].number - lines[first].number - 1
+  gap = if has_reset_between(lines, first, second) {
+    times[second] - times[first]
+  } else {
+    1us * (lines[second].stamp - lines[first].stamp)
+  }
+
+  lost >= 3 or (lost >= 1 and gap >= 251ms)
+}

@@ -24,9 +24,13 @@ pub data Take {
   incidents: List<Incident> = [],
 }
 
+// How long an incident lasts. A take's description gives a Length, but one that's found in a
+// recording may take no time, or run until the latest arrival.
+pub type Span = Duration where 0s <= it <= 48h
+
 pub data SensorSetup { rate: Rate, drift_ppm: Drift = 0, jitter: Delay = 0s, loss: Percent = 0 }
 pub data Incident { sensor: Sensor, start: Start, fault: Fault }
-pub type Fault = dropout(Length) | stall(Length) | reset_to_zero | reset_by(Jump)
+pub type Fault = dropout(Span) | stall(Span) | reset_to_zero | reset_by(Jump)
 
 pub fn Take.setup(self, sensor: Sensor) -> SensorSetup {
   match sensor {

@@ -39,9 +39,18 @@ test "each setting goes to its own field, and its own sensor" (plan: Take) {
 expect parse("lens stall at 12s for 300ms\nlength 20s").incidents
   == [Incident { sensor: :lens, start: 12s, fault: :stall(300ms) }]
 
+// Only a recording can have an incident that lasts 0s, or over 24h.
+type Describable = Incident where can_be_described(it)
+
+fn can_be_described(incident: Incident) -> Bool {
+  if incident.fault is :dropout(span) | :stall(span) { 0s < span <= 24h } else { true }
+}
+
 test "an incident reads back as it's shown" (incident: Incident) {
   text = "length 24h\n{incident}"
-  if incident.start < 24h {
+  if not can_be_described(incident) {
+    expect parse(text) fails BadLine { number: 2, problem: :bad_length }
+  } else if incident.start < 24h {
     expect parse(text).incidents == [incident]
   } else {
     expect parse(text) fails BadLine { number: 2, problem: :after_the_end }
@@ -54,7 +63,9 @@ table LineEnding | characters: Str {
   cr             | "\r"
 }
 
-test "no line is lost or miscounted, however the lines end" (lines: List<(Incident, LineEnding)>) {
+test "no line is lost or miscounted, however the lines end" (
+  lines: List<(Describable, LineEnding)>,
+) {
   var text = "length 24h\n"
   for (incident, ending) in lines { text.add("{incident} # a comment{ending.characters}") }
 

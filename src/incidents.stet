@@ -1,0 +1,82 @@
+// Finds the resets, dropouts and stalls that a recording shows, by hindsight.
+import ./camera { Lens, Pose, Sensor }
+import ./hindsight { Timeline }
+import ./takes { Incident, Length }
+
+// A reading that arrives more than this after its time is part of a stall.
+const stall_delay = 100ms
+
+data Period { start: Duration, end: Duration }
+
+// Returns those that start during a take of this length, in the order of the report.
+pub fn find(positions: Timeline<Pose>, lenses: Timeline<Lens>, length: Length) -> List<Incident> {
+  // The sort is stable, so those that start together stay in the order that they're found in.
+  found = of_sensor(positions, :position, length) + of_sensor(lenses, :lens, length)
+  found.sorted_by(incident => incident.start)
+}
+
+fn of_sensor<V>(timeline: Timeline<V>, sensor: Sensor, length: Length) -> List<Incident> {
+  var found = List<Incident>()
+
+  // A recording doesn't say how far a clock jumped, so each is shown as a plain reset.
+  for start in resets(timeline) {
+    if 0s <= start < length {
+      found.push(Incident { sensor, start, fault: :reset_to_zero })
+    }
+  }
+
+  for Period { start, end } in dropouts(timeline) {
+    if 0s <= start < length {
+      found.push(Incident { sensor, start, fault: :dropout(end - start) })
+    }
+  }
+
+  for Period { start, end } in stalls(timeline) {
+    if 0s <= start < length {
+      found.push(Incident { sensor, start, fault: :stall(end - start) })
+    }
+  }
+
+  found
+}
+
+// Returns the time of the first reading after each.
+fn resets<V>(timeline: Timeline<V>) -> List<Duration> {
+  readings = timeline.log.readings
+  var starts = List<Duration>()
+  for at in 1..readings.size {
+    if readings[at].id.resets != readings[at - 1].id.resets { starts.push(timeline.times[at]) }
+  }
+
+  starts
+}
+
+fn dropouts<V>(timeline: Timeline<V>) -> List<Period> {
+  readings = timeline.log.readings
+  var periods = List<Period>()
+  for at in 1..readings.size {
+    (first, second) = (readings[at - 1].id, readings[at].id)
+    lost = Int(second.number) - first.number - 1
+    if lost > 0 and camera.is_dropout(lost, timeline.gap(first, second)) {
+      periods.push(Period { start: timeline.times[at - 1], end: timeline.times[at] })
+    }
+  }
+
+  periods
+}
+
+fn stalls<V>(timeline: Timeline<V>) -> List<Period> {
+  var periods = List<Period>(), was_late = false
+  for at, reading in timeline.log.readings {
+    is_late = reading.arrival - timeline.times[at] > stall_delay
+    if is_late and was_late {
+      periods[periods.size - 1].end = reading.arrival
+    } else if is_late {
+      periods.push(Period { start: timeline.times[at], end: reading.arrival })
+    }
+
+    was_late = is_late
+  }
+
+  periods
+}
