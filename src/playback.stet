@@ -1,0 +1,60 @@
+// Plays a recording in place of the simulated sensors.
+import ./camera { FrameInput, Lens, Pairing, Pose, Reading, Sensor }
+import ./hindsight { Timeline }
+import ./incidents
+import ./recording { Recording }
+import ./takes { Incident }
+
+pub type RecordedSensor<V> { pub readonly timeline: Timeline<V>, pub readonly delivered: Size = 0 }
+  claim @delivered <= @timeline.log.readings.size
+
+// Returns the readings that have arrived by `now`, and that weren't returned before.
+fn RecordedSensor.deliver<V: Copy>(edit self, now: Duration) -> List<Reading<V>> {
+  from = @delivered
+  while @timeline.log.readings.get(@delivered) is some(next) and next.arrival <= now {
+    @delivered += 1
+  }
+
+  copy @timeline.log.readings[from..@delivered]
+}
+
+pub type Playback {
+  pub readonly delay: Duration,
+  pub readonly position: RecordedSensor<Pose>,
+  pub readonly lens: RecordedSensor<Lens>,
+}
+
+pub fn Playback.new(take recorded: Recording, delay: Duration) -> Playback {
+  Playback {
+    delay,
+    position: RecordedSensor { timeline: Timeline(recorded.positions) },
+    lens: RecordedSensor { timeline: Timeline(recorded.lenses) },
+  }
+}
+
+// Plays the recording until the frame that's exposed at this time is drawn.
+pub fn Playback.next_input(edit self, exposure: Duration) -> FrameInput {
+  FrameInput {
+    exposure,
+    positions: @position.deliver(exposure + @delay),
+    lenses: @lens.deliver(exposure + @delay),
+  }
+}
+
+pub fn Playback.time_of(self, sensor: Sensor, pairing: Pairing) -> Duration {
+  match sensor {
+    :position => @position.timeline.time_of(pairing)
+    :lens => @lens.timeline.time_of(pairing)
+  }
+}
+
+pub fn Playback.gap(self, sensor: Sensor, pairing: Pairing) -> Duration {
+  match sensor {
+    :position => @position.timeline.gap(pairing.first, pairing.second)
+    :lens => @lens.timeline.gap(pairing.first, pairing.second)
+  }
+}
+
+pub fn Playback.incidents(self, length: takes.Length) -> List<Incident> {
+  incidents.find(@position.timeline, @lens.timeline, length)
+}
