@@ -47,6 +47,6 @@ fn sensor_differs(replay: Replay, frame: Frame, sensor: Sensor, tolerance: Durat
   if frame.old_result.mark_of(sensor) != frame.new_result.mark_of(sensor) { return true }
   before = frame.old_result.pairing(sensor) else return false
   after = frame.new_result.pairing(sensor) else return false
-  apart = replay.stage.true_time(sensor, before) - replay.stage.true_time(sensor, after)
+  apart = replay.source.true_time(sensor, before) - replay.source.true_time(sensor, after)
   before.first != after.first or before.second != after.second or apart.abs() > tolerance
 }

@@ -47,7 +47,7 @@ fn sensor_cells<V>(
       cells.push("{sample.pairing.first.number}")
       cells.push("{sample.pairing.second.number}")
       cells.push((F64(sample.pairing.weight) / F64(camera.full_weight)).to_fixed(6))
-      cells.push(seconds(replay.stage.true_time(sensor, sample.pairing)))
+      cells.push(seconds(replay.source.true_time(sensor, sample.pairing)))
       cells += values(sample.value).map(value => value.to_fixed(3))
     }
     :missing => cells.grow_to(timing_columns.size + value_count, "")

@@ -74,7 +74,7 @@ test "each row has its own tracker's marks, readings and weights" {
           expect cells[1].to_int() == Int(pairing.first.number)
           expect cells[2].to_int() == Int(pairing.second.number)
           expect millionths(cells[3]) == pairing.weight
-          expect millionths(cells[4]) == replay.stage.true_time(sensor, pairing).micros()
+          expect millionths(cells[4]) == replay.source.true_time(sensor, pairing).micros()
         } else {
           expect cells[1..].all(cell => cell.is_empty())
         }

@@ -1,8 +1,10 @@
-// Plays one simulated take to both trackers.
+// Plays one take to both trackers, from the simulation or from a recording.
 import ./camera { FrameResult, Pairing, Sensor }
 import ./legacy { OldTracker }
+import ./recording { Recording }
+import ./source { Source }
 import ./stage { Stage }
-import ./takes { Take }
+import ./takes { Incident, Take }
 import ./timing_buffer { may_blend }
 import ./tracker { Tracker }
 
@@ -23,7 +25,8 @@ pub fn Frame.result_of(self, version: Version) -> FrameResult {
 pub type Replay {
   pub readonly plan: Take,
   pub readonly frames: List<Frame>,
-  pub readonly stage: Stage,
+  pub readonly source: Source,
+  pub readonly incidents: List<Incident>,  // the take's own, or those found in the recording
 }
   claim every sensor: Sensor { blends_safely(@frames, sensor) }
   claim every sensor: Sensor { never_goes_back(@frames, sensor) }
@@ -50,28 +53,31 @@ spec fn never_goes_back(frames: [Frame], sensor: Sensor) -> Bool {
   }
 }
 
-pub fn Replay.new(take plan: Take) -> Replay {
+pub fn Replay.new(take plan: Take, take recorded: Recording? = none) -> Replay {
   claim result.plan == old plan
+  claim if old recorded is none {
+    result.source is :simulated(_) and result.incidents == result.plan.incidents
+  }
 
   // Every frame of the take gets exactly one result, in order.
   claim result.frames.size == (old plan).frame_count()
   claim every number, frame in result.frames { frame.exposure == (old plan).exposure(number) }
 
-  // For each frame the stage runs once, and then each tracker is given just what it gave.
+  // For each frame the source runs once, and then each tracker is given just what it gave.
   claim before Stage.new(staged) { staged == plan and Stage.new never called }
-  claim before Stage.next_input(stage, exposure) {
-    stage.delay == plan.delay and exposure == plan.exposure(Stage.next_input.calls.size)
+  claim before Source.next_input(source, exposure) {
+    source.delay() == plan.delay and exposure == plan.exposure(Source.next_input.calls.size)
   }
 
   claim before OldTracker.track(_, input) {
-    OldTracker.track.calls.size + 1 == Stage.next_input.calls.size
-      and last Stage.next_input returned given
+    OldTracker.track.calls.size + 1 == Source.next_input.calls.size
+      and last Source.next_input returned given
       and identical(given, input)
   }
 
   claim before Tracker.track(_, input) {
-    Tracker.track.calls.size + 1 == Stage.next_input.calls.size
-      and last Stage.next_input returned given
+    Tracker.track.calls.size + 1 == Source.next_input.calls.size
+      and last Source.next_input returned given
       and identical(given, input)
   }
 
@@ -88,7 +94,7 @@ pub fn Replay.new(take plan: Take) -> Replay {
     }
   }
 
-  var stage = Stage(plan), old_tracker = OldTracker.new(), new_tracker = Tracker()
+  var source = Source(plan, recorded), old_tracker = OldTracker.new(), new_tracker = Tracker()
   var frames = List<Frame>()
   frames.reserve(plan.frame_count())
   for number in 0..plan.frame_count() {
@@ -102,7 +108,7 @@ pub fn Replay.new(take plan: Take) -> Replay {
     }
 
     exposure = plan.exposure(number)
-    input = stage.next_input(exposure)
+    input = source.next_input(exposure)
     frames.push(Frame {
       exposure,
       old_result: old_tracker.track(input),
@@ -110,12 +116,17 @@ pub fn Replay.new(take plan: Take) -> Replay {
     })
   }
 
-  Replay { plan, frames, stage }
+  incidents = match source {
+    :simulated(_) => plan.incidents
+    :recorded(playback) => playback.incidents(plan.length)
+  }
+
+  Replay { plan, frames, source, incidents }
 }
 
 // Returns the moment that a frame's sample really shows, or none if it's missing.
 pub fn Replay.true_time(self, frame: Frame, version: Version, sensor: Sensor) -> Duration? {
-  @stage.true_time(sensor, try frame.result_of(version).pairing(sensor))
+  @source.true_time(sensor, try frame.result_of(version).pairing(sensor))
 }
 
 // Returns how far a frame's sample is from its exposure. It's negative if the sample lags.
@@ -126,7 +137,12 @@ pub fn Replay.timing_error(self, frame: Frame, version: Version, sensor: Sensor)
 // Readings that a tracker threw away count as lost too.
 pub fn Replay.spans_dropout(self, sensor: Sensor, pairing: Pairing) -> Bool {
   steps = Int(pairing.second.number) - pairing.first.number
-  camera.is_dropout(lost: steps - 1, gap: 1s * steps / @plan.setup(sensor).rate)
+  gap = match @source {
+    :simulated(_) => 1s * steps / @plan.setup(sensor).rate
+    :recorded(playback) => playback.gap(sensor, pairing)
+  }
+
+  camera.is_dropout(lost: steps - 1, gap)
 }
 
 // The backdrop never shows an earlier moment of the stage's own time than it has already shown.
@@ -139,6 +155,8 @@ pub proof fn true_time_never_goes_back(replay: Replay, sensor: Sensor, earlier: 
 
   if replay.frames[earlier].new_result.pairing(sensor) is some(first)
       and replay.frames[later].new_result.pairing(sensor) is some(second) {
-    stage.true_time_keeps_order(replay.stage, sensor, first, second)
+    if replay.source is :simulated(simulation) {
+      stage.true_time_keeps_order(simulation, sensor, first, second)
+    }
   }
 }

@@ -1,6 +1,7 @@
 // These tests judge the replacement by what really happened on the stage.
 import ./camera { Lens, Outcome, Pairing, Pose, Reading, Weight }
 import ./legacy { Legacy }
+import ./logs { Event }
 import ./mishaps { Mishap, SmallTake }
 import ./takes { SensorSetup }
 
@@ -18,8 +19,8 @@ test "no take makes it go back in time, or blend across a reset" (
       each => each.sensor == sensor and each.fault is :reset_to_zero | :reset_by(_)
     )
     for pairing in replay.frames.filter_map(frame => frame.new_result.pairing(sensor)) {
-      from = replay.stage.true_time(sensor, Pairing { ..pairing, weight: 0 })
-      to = replay.stage.true_time(sensor, Pairing { ..pairing, weight: camera.full_weight })
+      from = replay.source.true_time(sensor, Pairing { ..pairing, weight: 0 })
+      to = replay.source.true_time(sensor, Pairing { ..pairing, weight: camera.full_weight })
       expect not resets.any(reset => from < reset.start <= to)
     }
   }
@@ -215,7 +216,7 @@ fn expect_accuracy(plan: Take) -> Int {
       // The offset is the newest reading's, and the clock may have drifted since the exposure.
       slack = plan.delay / 999 + 10us
       if is_measured and frame.new_result.pairing(sensor) is some(pairing) {
-        lag = frame.exposure - replay.stage.true_time(sensor, pairing)
+        lag = frame.exposure - replay.source.true_time(sensor, pairing)
         expect -slack
           <= lag
           <= most_lag(plan, sensor, arrivals, pairing.first.resets) * 1002 / 1000 + slack
@@ -269,4 +270,87 @@ test "it's the same at the lowest and the highest rates" {
   trouble = "position drift -1000\nlens drift 1000\nlens loss 10\nposition reset at 500ms\nlens stall at 200ms for 100ms"
   plan = takes.parse("{rates}\n{trouble}")
   expect expect_accuracy(plan) > plan.frame_count() * 2 * 8 / 10
+}
+
+fn recorded_line<V>(sensor: Sensor, reading: Reading<V>, values: [F64]) -> Text {
+  timing = "{reading.id.number},{reading.id.resets},{reading.stamp.micros()}e-6,{reading.arrival.micros()}e-6"
+  "{sensor.name},{timing},{values.map(value => "{value}").join(",")}\n"
+}
+
+test "a simulated take's readings give the same results as a recording" (small: SmallTake) {
+  set_time_limit(120s)
+  plan = small.plan()
+  var stage = Stage(plan), text = ""
+
+  // This runs on past the take's end, as a real log would.
+  input = stage.next_input(plan.length + 1s)
+  for reading in input.lenses {
+    text.add(recorded_line(:lens, reading, [reading.value.focal_length, reading.value.focus]))
+  }
+
+  for reading in input.positions {
+    Pose { x, y, z, pan, tilt, roll } = reading.value
+    text.add(recorded_line(:position, reading, [x, y, z, pan, tilt, roll]))
+  }
+
+  timing = Take { length: plan.length, fps: plan.fps, delay: plan.delay }
+  expect Replay(timing, logs.parse(text)).frames.map(uncounted)
+    == Replay(plan).frames.map(uncounted)
+}
+
+// A recording can't show how many resets there were between two readings, only that there were
+// some.
+fn uncounted(frame: Frame) -> List<Text> {
+  [frame.old_result, frame.new_result].flat_map(tracked => [
+    without_counts(tracked.position),
+    without_counts(tracked.lens),
+  ])
+}
+
+fn without_counts<V: Shown>(outcome: Outcome<V>) -> Text {
+  :measured(sample) | :held(sample) = outcome else return "missing"
+  Pairing { first, second, weight } = sample.pairing
+  "{outcome.mark()} {first.number} {second.number} {weight} {sample.pairing.spans_reset()} {sample.value}"
+}
+
+test "no frame depends on a reading that arrives after it's drawn" (
+  delay: takes.Delay,
+  position_events: List<Event>,
+  lens_events: List<Event>,
+) {
+  set_time_limit(120s)
+  plan = Take { length: 1s, fps: 25, delay }
+  lines = logs.lines_of(:position, position_events) + logs.lines_of(:lens, lens_events)
+  for number, frame in Replay(plan, logs.recording_of(lines)).frames {
+    arrived = lines.filter(line => 1us * line.arrival <= frame.exposure + delay)
+    expect Replay(plan, logs.recording_of(arrived)).frames[number] == frame
+  }
+}
+
+test "no recording makes it go back, or blend across a reset or a dropout" (
+  delay: takes.Delay,
+  sensor: Sensor,
+  events: List<Event>,
+) {
+  set_time_limit(120s)
+  lines = logs.lines_of(sensor, events)
+  times = logs.plain_times(lines)
+  replay = Replay(Take { length: 3s, fps: 100, delay }, logs.recording_of(lines))
+  expect replay.frames.filter_map(frame => replay.true_time(frame, :stet, sensor)).is_sorted()
+  for frame in replay.frames {
+    for version in Version.all {
+      pairing = frame.result_of(version).pairing(sensor) else continue
+      first = lines.find_where(line => line.number == pairing.first.number) else panic("unknown")
+      second = lines.find_where(line => line.number == pairing.second.number) else panic("unknown")
+      has_reset = logs.has_reset_between(lines, first, second)
+      has_dropout = logs.has_dropout_between(lines, times, first, second)
+      expect version == :rust or not (has_reset or has_dropout)
+
+      // The report judges both trackers' samples by these.
+      expect pairing.spans_reset() == has_reset
+      expect replay.spans_dropout(sensor, pairing) == has_dropout
+      passed = i128((times[second] - times[first]).micros()) * pairing.weight / 1_000_000
+      expect replay.true_time(frame, version, sensor) == times[first] + 1us * Int(passed)
+    }
+  }
 }

@@ -16,7 +16,7 @@ pub fn text(replay: Replay, tolerance: Duration, lists_frames: Bool) -> Text {
   differing = comparison.differing_frames(replay, tolerance)
   var sections: List<Text> = ["Frames that differ: {differing.size} of {replay.frames.size}\n"]
   if lists_frames and not differing.is_empty() { sections.push(frame_table(replay, differing)) }
-  if not replay.plan.incidents.is_empty() { sections.push(recovery_table(replay, tolerance)) }
+  if not replay.incidents.is_empty() { sections.push(recovery_table(replay, tolerance)) }
   sections.push(score_table(replay, tolerance))
   sections.join("\n")
 }
@@ -73,7 +73,7 @@ fn recovery_table(replay: Replay, tolerance: Duration) -> Text {
   var rows: List<List<Text>> = [
     row("Time to regain sync, to within {tolerance}", Version.all, version => version.label),
   ]
-  for index, incident in replay.plan.incidents {
+  for index, incident in replay.incidents {
     rows.push(row("{incident}", columns, times => times[index].map(ms) else "never"))
   }
 

@@ -64,7 +64,7 @@ fn plain_result(replay: Replay, exposure: Duration, tracked: camera.FrameResult)
       words.add(" across dropout")
     }
 
-    words.add(" {signed_ms(replay.stage.true_time(sensor, pairing) - exposure)}")
+    words.add(" {signed_ms(replay.source.true_time(sensor, pairing) - exposure)}")
   }
 
   words

@@ -89,7 +89,7 @@ fn plain_score(replay: Replay, version: Version, tolerance: Duration) -> Score {
   for number, tracked in results {
     for sensor in [Sensor.position, :lens] {
       if tracked.mark_of(sensor) is :measured and tracked.pairing(sensor) is some(pairing) {
-        errors.push((replay.stage.true_time(sensor, pairing) - replay.plan.exposure(number)).abs())
+        errors.push((replay.source.true_time(sensor, pairing) - replay.plan.exposure(number)).abs())
       }
     }
   }

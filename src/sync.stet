@@ -1,4 +1,4 @@
-// Measures how well a tracker stays synchronized, by the simulation's true times.
+// Measures how well a tracker stays synchronized, by the simulation's true times or by hindsight.
 import ./camera { Sensor }
 import ./replay { Frame, Replay, Version }
 
@@ -18,11 +18,8 @@ pub fn is_in_sync(
   claim result
     == (tracked.mark_of(sensor) is :measured
       and tracked.pairing(sensor) is some(pairing)
-      and is_unbroken(
-        pairing,
-        if sensor is :position { replay.plan.position.rate } else { replay.plan.lens.rate },
-      )
-      and -tolerance <= replay.stage.true_time(sensor, pairing) - frame.exposure <= tolerance)
+      and is_unbroken(replay, sensor, pairing)
+      and -tolerance <= replay.source.true_time(sensor, pairing) - frame.exposure <= tolerance)
 
   outcome = frame.result_of(version)
   outcome.mark_of(sensor) is :measured
@@ -32,20 +29,25 @@ pub fn is_in_sync(
     and error.abs() <= tolerance
 }
 
-// There's no reset or dropout between the two readings, at this many readings a second.
-spec fn is_unbroken(pairing: camera.Pairing, rate: Int) -> Bool {
+// There's no reset or dropout between the two readings.
+spec fn is_unbroken(replay: Replay, sensor: Sensor, pairing: camera.Pairing) -> Bool {
   steps = pairing.second.number - pairing.first.number
-  pairing.first.resets == pairing.second.resets
-    and (steps <= 1 or (steps <= 3 and steps * 1000 < 251 * rate))
+  rate = if sensor is :position { replay.plan.position.rate } else { replay.plan.lens.rate }
+  is_short = match replay.source {
+    :simulated(_) => steps * 1000 < 251 * rate
+    :recorded(playback) => playback.gap(sensor, pairing) < 251ms
+  }
+
+  pairing.first.resets == pairing.second.resets and (steps <= 1 or (steps <= 3 and is_short))
 }
 
 // Returns how long the tracker took to regain synchronization after the end of each of the take's
 // incidents, or none if it hadn't by the end of the take.
 pub fn recovery_times(replay: Replay, version: Version, tolerance: Duration) -> List<Duration?> {
-  claim result.size == replay.plan.incidents.size
+  claim result.size == replay.incidents.size
 
   // A time is never given for a recovery that didn't happen.
-  claim every index, incident in replay.plan.incidents {
+  claim every index, incident in replay.incidents {
     if result[index] is some(time) {
       any number, frame in replay.frames {
         frame.exposure >= incident.end()
@@ -56,7 +58,7 @@ pub fn recovery_times(replay: Replay, version: Version, tolerance: Duration) -> 
   }
 
   // Nor is an earlier recovery passed over.
-  claim every index, incident in replay.plan.incidents {
+  claim every index, incident in replay.incidents {
     every number, frame in replay.frames {
       if frame.exposure >= incident.end()
           and stays_in_sync(replay, number, version, incident.sensor, tolerance) {
@@ -66,7 +68,7 @@ pub fn recovery_times(replay: Replay, version: Version, tolerance: Duration) -> 
   }
 
   settled_by_sensor = Sensor.all.map(sensor => settled_times(replay, version, sensor, tolerance))
-  replay.plan.incidents.map(
+  replay.incidents.map(
     incident => wait_for_next(settled_by_sensor[Int(incident.sensor)], incident.end())
   )
 }

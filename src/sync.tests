@@ -67,7 +67,7 @@ fn plain_in_sync(
     tracked.mark_of(sensor) is :measured
       and pairing.first.resets == pairing.second.resets
       and (steps == 1 or (steps <= 3 and 4 * steps <= replay.plan.setup(sensor).rate))
-      and -tolerance <= replay.stage.true_time(sensor, pairing) - frame.exposure <= tolerance
+      and -tolerance <= replay.source.true_time(sensor, pairing) - frame.exposure <= tolerance
   })
 }
 
@@ -111,8 +111,8 @@ test "a sample that was made up across a long dropout never passes for a good on
     for frame in replay.frames {
       for version in Version.all {
         pairing = frame.result_of(version).pairing(sensor) else continue
-        from = replay.stage.true_time(sensor, Pairing { ..pairing, weight: 0 })
-        to = replay.stage.true_time(sensor, Pairing { ..pairing, weight: camera.full_weight })
+        from = replay.source.true_time(sensor, Pairing { ..pairing, weight: 0 })
+        to = replay.source.true_time(sensor, Pairing { ..pairing, weight: camera.full_weight })
 
         // A dropout that falls between two readings loses nothing.
         skips_reading = pairing.second.number > pairing.first.number + 1
