@@ -48,12 +48,17 @@ fn sensor_cells<V>(
       cells.push("{sample.pairing.second.number}")
       cells.push((F64(sample.pairing.weight) / F64(camera.full_weight)).to_fixed(6))
       cells.push(seconds(replay.source.true_time(sensor, sample.pairing)))
-      cells += values(sample.value).map(value => value.to_fixed(3))
+      cells += values(sample.value).map(value_cell)
     }
     :missing => cells.grow_to(timing_columns.size + value_count, "")
   }
 
   cells
+}
+
+// Only a focus can be infinite, and it's written as in a recording.
+fn value_cell(value: F64) -> Text {
+  if value == F64.infinity() { "inf" } else { value.to_fixed(3) }
 }
 
 fn seconds(time: Duration) -> Text { time.float_seconds().to_fixed(6) }

@@ -1,3 +1,4 @@
+import ./logs
 import ./stage
 import ./takes
 
@@ -94,3 +95,18 @@ test "each row has its own tracker's marks, readings and weights" {
 }
 
 fn millionths(cell: Str) -> Int? { cell.replace(".", "").to_int() }
+
+// Returns the new tracker's cells for the lens, on a recording's first frame.
+fn recorded_lens_cells(lines: Str) -> Text {
+  replay = Replay(takes.Take {}, logs.parse(lines))
+  row(replay, 0, replay.frames[0], :stet)[15..].join(",")
+}
+
+expect recorded_lens_cells("lens,0,0,0,-0.01,50,inf\nlens,1,0,0.02,0.01,50,inf")
+  == "measured,0,1,0.500000,0.000000,50.000,inf"
+
+test "a time is exact, however far back an uncounted jump puts it" {
+  before = "lens,0,0,-4000000000,-0.02,50,900\nlens,1,0,-3999999999.990001,-0.01,50,900"
+  expect recorded_lens_cells("{before}\nlens,2,0,4000000000,1,50,900")
+    == "held,1,1,0.000000,-7991999998.990011,50.000,900.000"
+}
