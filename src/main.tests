@@ -130,3 +130,99 @@ test "each mistake has its message and exit code" with scenarios {
     expect run_command("short.take --summary --csv").exit_code == 2
   })
 }
+
+fn expect_played(options: Str, plan: Str, readings: Str, expected: CommandResult) {
+  scenarios.run(
+    main,
+    autostart: false,
+    files: [("day.take", plan), ("stage.csv", readings)],
+    () => {
+      expect run_command("day.take --readings stage.csv {options}") == expected
+      expect run_command("--readings stage.csv {options}", input: plan) == expected
+    },
+  )
+}
+
+const csv_header = "frame,time,tracker,result,position_result,position_first,position_second,position_weight,position_time,x,y,z,pan,tilt,roll,lens_result,lens_first,lens_second,lens_weight,lens_time,focal_length,focus"
+
+test "a recording's values are blended, and an infinite focus is printed as inf" with scenarios {
+  readings = [
+    "# A pan through 180, and a pull to infinity.",
+    "position,7,0,1800000000.00,-0.01,100,-20,1700,178,10,1",
+    "lens, 0, 2, 5.00, -0.02, 40, 2000",
+    "lens, 1, 2, 5.04, 0.02, 50, inf  # far away",
+    "",
+    "position,8,0,1800000000.04,0.03,140,-20,1700,-178,14,1",
+    "lens,2,2,5.08,0.06,60,inf",
+    "position,9,0,1800000000.08,0.07,180,-20,1700,-174,18,1",
+    "",
+  ].join(each("\r\n", "\n", "\r"))
+  rows = """
+    0,0.000000,old,measured,measured,7,8,0.250000,0.000000,110.000,-20.000,1700.000,179.000,11.000,1.000,measured,0,1,0.500000,0.000000,45.000,4000.000
+    0,0.000000,new,measured,measured,7,8,0.250000,0.000000,110.000,-20.000,1700.000,179.000,11.000,1.000,measured,0,1,0.500000,0.000000,45.000,4000.000
+    1,0.040000,old,measured,measured,8,9,0.250000,0.040000,150.000,-20.000,1700.000,-177.000,15.000,1.000,measured,1,2,0.500000,0.040000,55.000,inf
+    1,0.040000,new,measured,measured,8,9,0.250000,0.040000,150.000,-20.000,1700.000,-177.000,15.000,1.000,measured,1,2,0.500000,0.040000,55.000,inf
+    2,0.080000,old,held,held,9,9,0.000000,0.070000,180.000,-20.000,1700.000,-174.000,18.000,1.000,held,2,2,0.000000,0.060000,60.000,inf
+    2,0.080000,new,held,held,9,9,0.000000,0.070000,180.000,-20.000,1700.000,-174.000,18.000,1.000,held,2,2,0.000000,0.060000,60.000,inf
+
+    """
+  expect_played("--csv", "length 120ms\nfps 25\ndelay 40ms\n", readings, CommandResult {
+    stdout: "{csv_header}\n{rows}",
+  })
+}
+
+test "a reading after the take's end changes the times, and a sensor with none is missing"
+    with scenarios {
+  readings = """
+    position,0,0,10,-0.01,100,0,1700,0,0,0
+    position,1,0,10.04,0.03,200,0,1700,0,0,0
+    position,2,0,10.08,0.07,300,0,1700,0,0,0
+    position,50,0,12,1.98,900,0,1700,0,0,0
+
+    """
+  rows = """
+    0,0.000000,old,missing,measured,0,1,0.250000,-0.008010,125.000,0.000,1700.000,0.000,0.000,0.000,missing,,,,,,
+    0,0.000000,new,missing,measured,0,1,0.250000,-0.008010,125.000,0.000,1700.000,0.000,0.000,0.000,missing,,,,,,
+    1,0.040000,old,missing,measured,1,2,0.250000,0.031950,225.000,0.000,1700.000,0.000,0.000,0.000,missing,,,,,,
+    1,0.040000,new,missing,measured,1,2,0.250000,0.031950,225.000,0.000,1700.000,0.000,0.000,0.000,missing,,,,,,
+
+    """
+  expect_played("--csv", "length 80ms\nfps 25\ndelay 40ms\n", readings, CommandResult {
+    stdout: "{csv_header}\n{rows}",
+  })
+}
+
+test "a bad line is refused by its file and its number, however late it is" with scenarios {
+  readings = """
+    # The last reading is long after the take, and repeats a number.
+    lens,5,0,1,0,50,3000
+    position,5,0,1,0,0,0,1700,0,0,0
+    lens,5,0,61,60,50,3000
+
+    """
+  scenarios.run(main, autostart: false, files: [("stage.csv", readings)], () => {
+    expect run_command("--readings stage.csv", input: "length 1s\n") == CommandResult {
+      exit_code: 1,
+      stderr: "camtrack: stage.csv: line 4: NUMBER must be above that of this sensor's previous reading\n",
+    }
+
+    expect run_command("--readings x")
+      == CommandResult { exit_code: 2, stderr: "camtrack: \"x\": no such file or folder\n" }
+  })
+}
+
+test "a take that describes the sensors can't be played from a recording" with scenarios {
+  plan = "length 1s\nlens rate 100\n"
+  problem = "line 2: with --readings, a take may give only length, fps and delay\n"
+  scenarios.run(
+    main,
+    autostart: false,
+    files: [("day.take", plan), ("stage.csv", "lens,5,0,1,0,50,3000\n")],
+    () => {
+      expect run_command("--readings stage.csv", input: plan)
+        == CommandResult { exit_code: 1, stderr: "camtrack: {problem}" }
+      expect run_command("day.take --readings stage.csv")
+        == CommandResult { exit_code: 1, stderr: "camtrack: day.take: {problem}" }
+    },
+  )
+}

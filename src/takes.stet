@@ -86,15 +86,22 @@ pub table Problem | message: LogLine {
   bad_drift       | "expected a whole number of parts per million, from -1000 to 1000"
   bad_loss        | "expected a percentage from 0 to 100, with up to three decimals"
   after_the_end   | "this incident starts after the take has ended"
+  only_simulated  | "with --readings, a take may give only length, fps and delay"
 }
 
 pub data BadLine { number: Int, problem: Problem }
 
-pub fn parse(text: Str) -> Take {
+// A take that's played from a recording says nothing about the sensors.
+pub fn parse(text: Str, is_recorded: Bool = false) -> Take {
   var plan = Take {}, incident_lines = List<Int>()
   for index, line in text.replace("\r\n", "\n").replace("\r", "\n").lines() {
     (content, _comment) = line.cut('#')
-    plan.apply(content.words().list()) catch problem { fail BadLine { number: index + 1, problem } }
+    words = content.words().list()
+    if is_recorded and words is not ([] | ["length" | "fps" | "delay", ..]) {
+      fail BadLine { number: index + 1, problem: :only_simulated }
+    }
+
+    plan.apply(words) catch problem { fail BadLine { number: index + 1, problem } }
 
     incident_lines.grow_to(plan.incidents.size, index + 1)
   }

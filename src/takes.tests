@@ -100,6 +100,18 @@ test "a bad line is refused with its number and its problem" {
     and problem == expected
 }
 
+test "a recorded take gives only its length, frame rate and delay" {
+  timing = "length 2s\n\nfps 25 # PAL\ndelay 0s\n"
+  expect parse(timing, is_recorded: true) == Take { length: 2s, fps: 25, delay: 0s }
+
+  // Even a line that gives a default is refused.
+  line = each("seed 1", "lens rate 100", "position loss 0", "lens reset at 1s", "action!")
+  expect parse(timing + line, is_recorded: true) fails BadLine {
+    number: 5,
+    problem: :only_simulated,
+  }
+}
+
 expect Take {}.frame_count() == 240
 expect Take { length: 1us }.frame_count() == 1
 expect Take { length: 1h, fps: 23.976 }.frame_count() == 86_314
