@@ -226,3 +226,153 @@ test "a take that describes the sensors can't be played from a recording" with s
     },
   )
 }
+
+// Returns a sensor's lines for these numbers, which are taken 40 ms apart. The stamp and the
+// arrival are the first one's, in milliseconds, and none arrives before the stall's end.
+fn steady(
+  sensor: Str,
+  from: Int,
+  to: Int,
+  stamp: Int,
+  arrival: Int,
+  resets: Int = 0,
+  stalled_until: Int = -1000,
+) -> Text {
+  values = if sensor == "lens" { "50,3000" } else { "0,0,1700,0,0,0" }
+  var lines = ""
+  for number in from..=to {
+    passed = 40 * (number - from)
+    arrived = max(arrival + passed, stalled_until)
+    lines.add("{sensor},{number},{resets},{stamp + passed}e-3,{arrived}e-3,{values}\n")
+  }
+
+  lines
+}
+
+test "a recording's counted reset is listed, and the old tracker blends across it" with scenarios {
+  readings = steady("position", 0, 11, stamp: 100_000, arrival: -10)
+    + steady("lens", 0, 2, stamp: 7000, arrival: -20)
+    + steady("lens", 3, 12, stamp: 7240, arrival: 100, resets: 1)
+  stdout = """
+    Frames that differ: 8 of 10
+
+    frame    time       result    position   error  lens                 error
+        2  0.080s  old  measured  2+3       +0.0ms  2+3 across reset   -14.9ms
+                   new  held      2+3       +0.0ms  2 held             -20.0ms
+        3  0.120s  old  measured  3+4       +0.0ms  2+3 across reset   -44.6ms
+                   new  measured  3+4       +0.0ms  3+4                 +0.0ms
+        4  0.160s  old  measured  4+5       +0.0ms  2+3 across reset   -74.4ms
+                   new  measured  4+5       +0.0ms  4+5                 +0.0ms
+        5  0.200s  old  measured  5+6       +0.0ms  2+3 across reset  -104.2ms
+                   new  measured  5+6       +0.0ms  5+6                 +0.0ms
+        6  0.240s  old  measured  6+7       +0.0ms  3+4               -113.9ms
+                   new  measured  6+7       +0.0ms  6+7                 +0.0ms
+        7  0.280s  old  measured  7+8       +0.0ms  4+5               -110.0ms
+                   new  measured  7+8       +0.0ms  7+8                 +0.0ms
+        8  0.320s  old  measured  8+9       +0.0ms  5+6               -106.2ms
+                   new  measured  8+9       +0.0ms  8+9                 +0.0ms
+        9  0.360s  old  measured  9+10      +0.0ms  6+7               -102.6ms
+                   new  measured  9+10      +0.0ms  9+10                +0.0ms
+
+    Time to regain sync, to within 2ms    old     new
+    lens reset at 100ms                 never  20.0ms
+
+    Frames                        old    new
+    measured                       10      9
+    held                            0      1
+    missing                         0      0
+    in sync                         2      9
+    blended across a reset          4      0
+    blended across a dropout        0      0
+    moved backward                  0      0
+    worst measured error      113.9ms  0.0ms
+
+    """
+  expect_played("", "length 400ms\nfps 25\ndelay 40ms\n", readings, CommandResult { stdout })
+}
+
+test "a stamp that goes back is a reset in the report too" with scenarios {
+  readings = steady("position", 0, 11, stamp: 100_000, arrival: -10)
+    + steady("lens", 0, 2, stamp: 7000, arrival: -20)
+    + steady("lens", 3, 12, stamp: 0, arrival: 100)
+  stdout = """
+    Frames that differ: 7 of 10
+
+    Time to regain sync, to within 2ms    old     new
+    lens reset at 100ms                 never  20.0ms
+
+    Frames                      old    new
+    measured                      2      9
+    held                          8      1
+    missing                       0      0
+    in sync                       2      9
+    blended across a reset        0      0
+    blended across a dropout      0      0
+    moved backward                0      0
+    worst measured error      0.0ms  0.0ms
+
+    """
+  expect_played("--summary", "length 400ms\nfps 25\ndelay 40ms\n", readings, CommandResult {
+    stdout,
+  })
+}
+
+test "a recording's dropout and stall each have a row" with scenarios {
+  readings = steady("position", 0, 2, stamp: 100_000, arrival: -20)
+    + steady("position", 6, 8, stamp: 100_240, arrival: 220)
+    + steady("position", 11, 23, stamp: 100_440, arrival: 420)
+    + steady("lens", 0, 1, stamp: 7000, arrival: -20)
+    + steady("lens", 2, 23, stamp: 7080, arrival: 60, stalled_until: 260)
+  stdout = """
+    Frames that differ: 17 of 22
+
+    Time to regain sync, to within 5ms      old      new
+    position dropout at 60ms for 160ms  180.0ms  180.0ms
+    lens stall at 60.04ms for 199.96ms    never   20.0ms
+
+    Frames                       old    new
+    measured                      15     15
+    held                           7      7
+    missing                        0      0
+    in sync                        1     15
+    blended across a reset         0      0
+    blended across a dropout       1      0
+    moved backward                 0      0
+    worst measured error      17.2ms  0.0ms
+
+    """
+  expect_played(
+    "--summary --tolerance 5ms",
+    "length 880ms\nfps 25\ndelay 40ms\n",
+    readings,
+    CommandResult { stdout },
+  )
+}
+
+test "two resets in one burst are lowered to the same time" with scenarios {
+  readings = steady("position", 0, 15, stamp: 100_000, arrival: -10)
+    + steady("lens", 0, 3, stamp: 7000, arrival: -20)
+    + steady("lens", 4, 5, stamp: 8160, arrival: 140, resets: 1, stalled_until: 300)
+    + steady("lens", 6, 15, stamp: 9240, arrival: 220, resets: 2, stalled_until: 300)
+  stdout = """
+    Frames that differ: 6 of 14
+
+    Time to regain sync, to within 2ms    old     new
+    lens reset at 220.08ms              never  99.9ms
+    lens reset at 220.08ms              never  99.9ms
+
+    Frames                      old    new
+    measured                      3      9
+    held                         11      5
+    missing                       0      0
+    in sync                       3      9
+    blended across a reset        0      0
+    blended across a dropout      0      0
+    moved backward                0      0
+    worst measured error      0.0ms  0.0ms
+
+    """
+  expect_played("--summary", "length 560ms\nfps 25\ndelay 40ms\n", readings, CommandResult {
+    stdout,
+  })
+}
