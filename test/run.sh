@@ -59,6 +59,37 @@ awk '$1 ~ /^[0-9]+$/ { print $1 }' out | cmp - differing
 expect_exit 0 "$PROGRAM" --summary day.take
 grep -qE '^in sync .* 86400$' out
 
+# This is README.md's recording.
+recordings=$(dirname "$0")/../recordings
+expect_exit 0 "$PROGRAM" "$recordings/reset.take" --readings "$recordings/reset.csv" --summary
+expect_text out 'lens reset at 150ms                 never  10.0ms'
+
+# An hour's recording at the default rates. The position's stamps are Unix times from a fast clock,
+# and the lens's start again every 50 s, uncounted.
+awk 'BEGIN {
+  for (n = 0; n < 3604 * 250; n++) {
+    time = n / 250 - 2
+    printf "position,%d,0,%.6f,%.6f,%.3f,0,1700,%.3f,0,0\n", n, 1800000000 + time * 1.0001,
+      time + n % 7 / 10000, 2000 * sin(time), 170 * sin(time / 3)
+  }
+  for (n = 0; n < 3604 * 100; n++) {
+    printf "lens,%d,0,%.2f,%.6f,50,3000\n", n, n % 5000 / 100, n / 100 - 2.005
+  }
+}' > hour.csv
+echo 'length 1h' > recorded.take
+expect_exit 0 timeout 60 "$PROGRAM" recorded.take --readings hour.csv --summary
+[ "$(grep -cE '^lens reset at .* 5\.0ms$' out)" = 72 ]
+[ "$(grep -cE '^(blended across a (reset|dropout)|moved backward) .* 0$' out)" = 3 ]
+grep -qE '^in sync .* 86400$' out
+
+# A mistake is found even after the take's end, and nothing is printed.
+echo 'lens,0,0,0,3603,50,3000' >> hour.csv
+expect_exit 1 "$PROGRAM" recorded.take --readings hour.csv --csv
+expect_text err 'hour.csv: line 1261401: NUMBER must be above'
+[ ! -s out ]
+
+expect_exit 2 "$PROGRAM" recorded.take --readings .
+
 echo 'fps 0' > bad.take
 expect_exit 1 "$PROGRAM" bad.take
 expect_text err 'line 1: expected a frame rate'

@@ -1,0 +1,3 @@
+length 440ms
+fps 25
+delay 100ms
