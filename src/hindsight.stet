@@ -8,8 +8,33 @@ pub type Timeline<V> { pub readonly log: Log<V>, pub readonly times: List<Durati
   claim @times.size == @log.readings.size and @times.is_sorted()
 
 pub fn Timeline.new<V>(take log: Log<V>) -> Timeline<V> {
+  claim identical(result.log, old log)
+
+  // No time is later than a reading between the same resets allows, or than the next one's.
+  claim every at, reading in result.log.readings {
+    every other in result.log.readings {
+      if other.id.resets == reading.id.resets {
+        result.times[at].micros() <= limit_from(other, reading)
+      }
+    }
+  }
+
+  // Nor is it any earlier than it has to be.
+  claim every at, reading in result.log.readings {
+    result.times.get(at + 1) == result.times[at] or any other in result.log.readings {
+      other.id.resets == reading.id.resets
+        and result.times[at].micros() == limit_from(other, reading)
+    }
+  }
+
   times = lowered(latest_possible(log).map(nanos => 1us * nanos.floor_div(1000)))
   Timeline { log, times }
+}
+
+// This is README.md's `arrival + d + |d|/1000`, rounded down to a microsecond.
+spec fn limit_from<V>(other: Reading<V>, reading: Reading<V>) -> Int {
+  d = reading.stamp.micros() - other.stamp.micros()
+  other.arrival.micros() + d + d.abs() / 1000
 }
 
 // Returns the moment that a sample shows, which is between its readings' times by its weight.
@@ -41,23 +66,71 @@ fn Timeline.index_of(self, id: ReadingId) -> Size {
 // the difference of their stamps and a thousandth of that for drift. Returns each reading's lowest
 // limit, in nanoseconds so that the thousandths are exact.
 fn latest_possible<V>(log: Log<V>) -> List<Int> {
+  claim result.size == log.readings.size
+  claim every at in 0..result.size {
+    is_within(result[at], log.readings, at, 0, result.size)
+      and reaches_a_limit(result[at], log.readings, at)
+  }
+
   readings = log.readings
   var limits = readings.map(reading => reading.arrival.micros() * 1000)
 
   // Limits add up along a run, so it's enough to pass each to its neighbor, once in each direction.
   for at in 1..readings.size {
+    invariant every done in 0..min(at, readings.size) {
+      is_within(limits[done], readings, done, 0, done + 1)
+    }
+
+    invariant every each in 0..readings.size { reaches_a_limit(limits[each], readings, each) }
+    invariant every left in at..readings.size {
+      limits[left] == readings[left].arrival.micros() * 1000
+    }
+
     if elapsed(readings[at - 1], readings[at]) is some(micros) {
       limits[at] = min(limits[at], limits[at - 1] + micros * 1001)
     }
   }
 
   for at in reverse 1..readings.size {
+    invariant every each in 0..readings.size {
+      is_within(
+        limits[each],
+        readings,
+        each,
+        0,
+        if each >= at - 1 { readings.size } else { each + 1 },
+      )
+    }
+
+    invariant every each in 0..readings.size { reaches_a_limit(limits[each], readings, each) }
+
     if elapsed(readings[at - 1], readings[at]) is some(micros) {
       limits[at - 1] = min(limits[at - 1], limits[at] - micros * 999)
     }
   }
 
   limits
+}
+
+spec fn exact_limit<V>(other: Reading<V>, reading: Reading<V>) -> Int {
+  d = reading.stamp.micros() - other.stamp.micros()
+  1000 * (other.arrival.micros() + d) + d.abs()
+}
+
+// It's within the limits that this range of readings set on the one at `at`.
+spec fn is_within<V>(nanos: Int, readings: [Reading<V>], at: Int, from: Int, to: Int) -> Bool {
+  0 <= at < readings.size and 0 <= from and to <= readings.size and every other in from..to {
+    if readings[other].id.resets == readings[at].id.resets {
+      nanos <= exact_limit(readings[other], readings[at])
+    }
+  }
+}
+
+spec fn reaches_a_limit<V>(nanos: Int, readings: [Reading<V>], at: Int) -> Bool {
+  0 <= at < readings.size and any other in 0..readings.size {
+    readings[other].id.resets == readings[at].id.resets
+      and nanos >= exact_limit(readings[other], readings[at])
+  }
 }
 
 // Returns the microseconds between two stamps, or none if there's a reset between them.
@@ -71,6 +144,20 @@ fn elapsed<V>(first: Reading<V>, second: Reading<V>) -> Int? {
 
 // A reading can't have been taken after the next one, even across a reset.
 fn lowered(take estimates: List<Duration>) -> List<Duration> {
-  for at in reverse 1..estimates.size { estimates[at - 1] = min(estimates[at - 1], estimates[at]) }
+  claim result.size == (old estimates).size and result.is_sorted()
+  claim every at, time in result {
+    time <= (old estimates)[at] and (time == (old estimates)[at] or result.get(at + 1) == time)
+  }
+
+  for at in reverse 1..estimates.size {
+    invariant every left in 0..at - 1 { estimates[left] == (old estimates)[left] }
+    invariant every done in max(at - 1, 0)..estimates.size {
+      estimates[done]
+        == min((old estimates)[done], estimates.get(done + 1) else (old estimates)[done])
+    }
+
+    estimates[at - 1] = min(estimates[at - 1], estimates[at])
+  }
+
   estimates
 }
