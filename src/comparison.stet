@@ -4,10 +4,12 @@ import ./replay { Frame, Replay }
 
 // Returns the numbers of the frames that differ, in order.
 pub fn differing_frames(replay: Replay, tolerance: Duration) -> List<Size> {
-  claim result == range_list(0, replay.frames.size).filter(number => {
-    not (agree(replay, replay.frames[number], :position, tolerance)
-      and agree(replay, replay.frames[number], :lens, tolerance))
-  })
+  claim every number in result { number < replay.frames.size }
+  claim every at in 1..result.size { result[at - 1] < result[at] }
+  claim every number, frame in replay.frames {
+    result.has(number)
+      == not (agree(replay, frame, :position, tolerance) and agree(replay, frame, :lens, tolerance))
+  }
 
   // Whatever the tolerance, a frame that's left out has the same marks and the same readings.
   claim every number, frame in replay.frames {

@@ -1,7 +1,8 @@
 // Estimates when a recording's readings were taken, from all of them. It only judges the trackers,
 // and they never see it.
-import ./camera { Pairing, Reading, ReadingId, full_weight }
+import ./camera { Pairing, Reading, ReadingId, Weight, full_weight }
 import ./recording { Log }
+import ./timing_buffer { skips_none }
 
 // One sensor's readings, with each one's time by the stage's clock.
 pub type Timeline<V> { pub readonly log: Log<V>, pub readonly times: List<Duration> }
@@ -39,11 +40,18 @@ spec fn limit_from<V>(other: Reading<V>, reading: Reading<V>) -> Int {
 
 // Returns the moment that a sample shows, which is between its readings' times by its weight.
 pub fn Timeline.time_of(self, pairing: Pairing) -> Duration {
-  from = @times[@index_of(pairing.first)]
-  to = @times[@index_of(pairing.second)]
-  passed = (to - from).micros().mul_div(pairing.weight, full_weight, :floor)
+  claim any first in 0..@times.size {
+    any second in 0..@times.size {
+      @is_at(pairing, first, second)
+        and result.micros() == @time_between(first, second, pairing.weight)
+    }
+  }
+
+  from = @times[@index_of(pairing.first)].micros()
+  to = @times[@index_of(pairing.second)].micros()
+  passed = (to - from).mul_div(pairing.weight, full_weight, :floor)
     else panic("a weight is at most the whole")
-  from + 1us * passed
+  1us * (from + passed)
 }
 
 // Returns the time between two readings, for the rule on dropouts.
@@ -54,6 +62,8 @@ pub fn Timeline.gap(self, first: ReadingId, second: ReadingId) -> Duration {
 }
 
 fn Timeline.index_of(self, id: ReadingId) -> Size {
+  claim result < @log.readings.size and @log.readings[result].id == id
+
   at = @log.readings.partition_point(reading => reading.id.number < id.number)
   if @log.readings.get(at)?.id != id {
     panic("a tracker names only the readings that it was given")
@@ -160,4 +170,89 @@ fn lowered(take estimates: List<Duration>) -> List<Duration> {
   }
 
   estimates
+}
+
+// The pairing's two readings have these indexes.
+spec fn Timeline.is_at(self, pairing: Pairing, first: Int, second: Int) -> Bool {
+  @log.readings.get(first)?.id == pairing.first and @log.readings.get(second)?.id == pairing.second
+}
+
+spec fn Timeline.time_between(self, first: Int, second: Int, weight: Int) -> Int {
+  from = @times.get(first) else return 0
+  to = @times.get(second) else return 0
+  between(from.micros(), to.micros(), weight)
+}
+
+spec fn between(from: Int, to: Int, weight: Int) -> Int {
+  from + ((to - from) * weight).floor_div(1_000_000)
+}
+
+// Among samples of neighboring readings, a later one never shows an earlier moment.
+pub proof fn time_keeps_order<V>(timeline: Timeline<V>, earlier: Pairing, later: Pairing) {
+  require skips_none(timeline.log.readings, earlier), skips_none(timeline.log.readings, later)
+  claim if earlier.sample_time() <= later.sample_time()
+      and timeline.time_of(earlier) returns from
+      and timeline.time_of(later) returns to {
+    from <= to
+  }
+
+  prove every a: Size, b: Size, c: Size, d: Size {
+    if timeline.is_at(earlier, a, b)
+        and timeline.is_at(later, c, d)
+        and earlier.sample_time() <= later.sample_time() {
+      timeline.time_between(a, b, earlier.weight) <= timeline.time_between(c, d, later.weight)
+    }
+  } by {
+    neighbors_keep_order(timeline, earlier, a, b, later, c, d)
+  }
+}
+
+proof fn neighbors_keep_order<V>(
+  timeline: Timeline<V>,
+  earlier: Pairing,
+  a: Size,
+  b: Size,
+  later: Pairing,
+  c: Size,
+  d: Size,
+) {
+  require skips_none(timeline.log.readings, earlier), skips_none(timeline.log.readings, later)
+  require timeline.is_at(earlier, a, b), timeline.is_at(later, c, d)
+  require earlier.sample_time() <= later.sample_time()
+  claim timeline.time_between(a, b, earlier.weight) <= timeline.time_between(c, d, later.weight)
+
+  times = timeline.times
+  prove a <= b <= a + 1 and c <= d <= c + 1
+  between_keeps_order(times[a].micros(), times[b].micros(), earlier.weight, later.weight)
+  between_keeps_order(times[c].micros(), times[d].micros(), later.weight, earlier.weight)
+  place_is_between(earlier)
+  place_is_between(later)
+  if b <= c {
+    prove times[b] <= times[c]
+  } else if d <= a {
+    prove later.second.number <= earlier.first.number
+    prove earlier.sample_time() == later.sample_time() and d == a
+    prove a == b or earlier.weight == 0
+    prove c == d or later.weight == 1_000_000
+  } else {
+    prove a == c and b == d and earlier.first.number < earlier.second.number
+    prove earlier.weight <= later.weight
+  }
+}
+
+proof fn between_keeps_order(from: Int, to: Int, weight: Weight, other: Weight) {
+  require from <= to
+  claim from <= between(from, to, weight) <= to
+  claim if weight <= other { between(from, to, weight) <= between(from, to, other) }
+  claim between(from, to, 0) == from and between(from, to, 1_000_000) == to
+}
+
+proof fn place_is_between(pairing: Pairing) {
+  require pairing.first.number <= pairing.second.number
+
+  spec first = pairing.first.number * 1_000_000
+  spec second = pairing.second.number * 1_000_000
+  claim first <= pairing.sample_time() <= second
+  claim if first < second and pairing.weight > 0 { first < pairing.sample_time() }
+  claim if first < second and pairing.weight < 1_000_000 { pairing.sample_time() < second }
 }

@@ -4,18 +4,36 @@ import ./hindsight { Timeline }
 import ./incidents
 import ./recording { Recording }
 import ./takes { Incident }
+import ./timing_buffer
 
 pub type RecordedSensor<V> { pub readonly timeline: Timeline<V>, pub readonly delivered: Size = 0 }
   claim @delivered <= @timeline.log.readings.size
 
 // Returns the readings that have arrived by `now`, and that weren't returned before.
 fn RecordedSensor.deliver<V: Copy>(edit self, now: Duration) -> List<Reading<V>> {
+  claim @has_delivered(result, old self, now)
+
   from = @delivered
   while @timeline.log.readings.get(@delivered) is some(next) and next.arrival <= now {
     @delivered += 1
   }
 
   copy @timeline.log.readings[from..@delivered]
+}
+
+// These are the log's next readings. They've arrived by `now`, and none of the rest has.
+pub spec fn RecordedSensor.has_delivered(
+  self,
+  given: [Reading<V>],
+  before: RecordedSensor<V>,
+  now: Duration,
+) -> Bool {
+  readings = @timeline.log.readings
+  identical(@timeline, before.timeline)
+    and before.delivered <= @delivered <= readings.size
+    and identical(given, readings[before.delivered..@delivered])
+    and (every reading in given { reading.arrival <= now })
+    and every left in @delivered..readings.size { readings[left].arrival > now }
 }
 
 pub type Playback {
@@ -34,6 +52,10 @@ pub fn Playback.new(take recorded: Recording, delay: Duration) -> Playback {
 
 // Plays the recording until the frame that's exposed at this time is drawn.
 pub fn Playback.next_input(edit self, exposure: Duration) -> FrameInput {
+  claim @position.has_delivered(result.positions, old @position, exposure + @delay)
+  claim @lens.has_delivered(result.lenses, old @lens, exposure + @delay)
+  claim result.exposure == exposure and @delay == old @delay
+
   FrameInput {
     exposure,
     positions: @position.deliver(exposure + @delay),
@@ -45,6 +67,13 @@ pub fn Playback.time_of(self, sensor: Sensor, pairing: Pairing) -> Duration {
   match sensor {
     :position => @position.timeline.time_of(pairing)
     :lens => @lens.timeline.time_of(pairing)
+  }
+}
+
+pub spec fn Playback.skips_none(self, sensor: Sensor, pairing: Pairing) -> Bool {
+  match sensor {
+    :position => timing_buffer.skips_none(@position.timeline.log.readings, pairing)
+    :lens => timing_buffer.skips_none(@lens.timeline.log.readings, pairing)
   }
 }
 

@@ -1,8 +1,10 @@
 // Plays one take to both trackers, from the simulation or from a recording.
 import ./camera { FrameResult, Pairing, Sensor }
+import ./hindsight
 import ./legacy { OldTracker }
+import ./playback { Playback }
 import ./recording { Recording }
-import ./source { Source }
+import ./source { Source, has_arrived }
 import ./stage { Stage }
 import ./takes { Incident, Take }
 import ./timing_buffer { may_blend }
@@ -30,6 +32,9 @@ pub type Replay {
 }
   claim every sensor: Sensor { blends_safely(@frames, sensor) }
   claim every sensor: Sensor { never_goes_back(@frames, sensor) }
+  claim if @source is :recorded(playback) {
+    every sensor: Sensor { pairs_neighbors(@frames, playback, sensor) }
+  }
   claim every later in 0..@frames.size {
     every earlier in 0..later { @frames[earlier].exposure <= @frames[later].exposure }
   }
@@ -53,9 +58,20 @@ spec fn never_goes_back(frames: [Frame], sensor: Sensor) -> Bool {
   }
 }
 
+// Its two readings are always next to each other in the recording.
+spec fn pairs_neighbors(frames: [Frame], playback: Playback, sensor: Sensor) -> Bool {
+  every frame in frames {
+    if frame.new_result.pairing(sensor) is some(pairing) { playback.skips_none(sensor, pairing) }
+  }
+}
+
 pub fn Replay.new(take plan: Take, take recorded: Recording? = none) -> Replay {
   claim result.plan == old plan
-  claim if old recorded is none {
+  claim if old recorded is some(given) {
+    result.source is :recorded(playback)
+      and identical(playback.position.timeline.log, given.positions)
+      and identical(playback.lens.timeline.log, given.lenses)
+  } else {
     result.source is :simulated(_) and result.incidents == result.plan.incidents
   }
 
@@ -81,6 +97,10 @@ pub fn Replay.new(take plan: Take, take recorded: Recording? = none) -> Replay {
       and identical(given, input)
   }
 
+  // Neither is given a reading that arrives after the frame is drawn.
+  claim before OldTracker.track(_, input) { has_arrived(input, plan.delay) }
+  claim before Tracker.track(_, input) { has_arrived(input, plan.delay) }
+
   // Each frame has the two trackers' own results, and neither is restarted.
   claim OldTracker.new.calls.size == 1 and Tracker.new.calls.size == 1
   claim identical(
@@ -105,6 +125,18 @@ pub fn Replay.new(take plan: Take, take recorded: Recording? = none) -> Replay {
           pairing.sample_time() <= new_tracker.reached(sensor)
         }
       }
+    }
+
+    invariant if source is :recorded(playback) {
+      identical(
+        new_tracker.positions.received,
+        playback.position.timeline.log.readings[..playback.position.delivered],
+      )
+        and identical(
+          new_tracker.lenses.received,
+          playback.lens.timeline.log.readings[..playback.lens.delivered],
+        )
+        and every sensor: Sensor { pairs_neighbors(frames, playback, sensor) }
     }
 
     exposure = plan.exposure(number)
@@ -155,8 +187,12 @@ pub proof fn true_time_never_goes_back(replay: Replay, sensor: Sensor, earlier: 
 
   if replay.frames[earlier].new_result.pairing(sensor) is some(first)
       and replay.frames[later].new_result.pairing(sensor) is some(second) {
-    if replay.source is :simulated(simulation) {
-      stage.true_time_keeps_order(simulation, sensor, first, second)
+    match replay.source {
+      :simulated(simulation) => stage.true_time_keeps_order(simulation, sensor, first, second)
+      :recorded(playback) => match sensor {
+        :position => hindsight.time_keeps_order(playback.position.timeline, first, second)
+        :lens => hindsight.time_keeps_order(playback.lens.timeline, first, second)
+      }
     }
   }
 }

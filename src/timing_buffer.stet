@@ -25,6 +25,22 @@ pub type TimingBuffer<V> {
   claim every run in @runs {
     every reading in run.readings { is_among(@received, reading.id, reading.value) }
   }
+  claim if @latest is some(sample) { skips_none(@received, sample.pairing) }
+  claim every run in @runs {
+    every at in 1..run.readings.size {
+      follows(@received, run.readings[at - 1].id, run.readings[at].id)
+    }
+  }
+  claim if @runs.last() is some(run) { run.readings.last()?.id == @received.last()?.id }
+
+// The sample is of one reading, or of two that came one after the other.
+pub spec fn skips_none<V>(readings: [Reading<V>], pairing: Pairing) -> Bool {
+  pairing.first == pairing.second or follows(readings, pairing.first, pairing.second)
+}
+
+spec fn follows<V>(readings: [Reading<V>], first: ReadingId, second: ReadingId) -> Bool {
+  any at in 1..readings.size { readings[at - 1].id == first and readings[at].id == second }
+}
 
 pub spec fn is_among<V>(readings: [Reading<V>], id: ReadingId, value: V) -> Bool {
   any reading in readings { reading.id == id and identical(reading.value, value) }
@@ -83,7 +99,7 @@ pub fn TimingBuffer.choose<V: Copy + Owned>(
 ) -> Outcome<V> {
   claim @reached() >= old @reached()
   claim if result.pairing() is some(pairing) {
-    may_blend(pairing) and pairing.sample_time() == @reached()
+    may_blend(pairing) and pairing.sample_time() == @reached() and skips_none(@received, pairing)
   }
 
   claim identical(@received, old @received)

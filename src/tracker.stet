@@ -1,9 +1,12 @@
 // The replacement tracker: a new timing buffer for each sensor, with the older module's blending.
 import ./camera { FrameInput, FrameResult, Lens, Pose, Sensor }
 import ./legacy { Legacy }
-import ./timing_buffer { TimingBuffer, is_among, may_blend, may_hold }
+import ./timing_buffer { TimingBuffer, is_among, may_blend, may_hold, skips_none }
 
-pub type Tracker { positions: TimingBuffer<Pose>, lenses: TimingBuffer<Lens> }
+pub type Tracker {
+  pub readonly positions: TimingBuffer<Pose>,
+  pub readonly lenses: TimingBuffer<Lens>,
+}
 
 pub fn Tracker.new() -> Tracker {
   Tracker { positions: TimingBuffer(), lenses: TimingBuffer() }
@@ -27,6 +30,8 @@ pub fn Tracker.track(edit self, input: FrameInput) -> FrameResult {
 
   claim identical(@positions.received, old @positions.received + input.positions)
   claim identical(@lenses.received, old @lenses.received + input.lenses)
+  claim if result.pairing(:position) is some(pairing) { skips_none(@positions.received, pairing) }
+  claim if result.pairing(:lens) is some(pairing) { skips_none(@lenses.received, pairing) }
 
   // Each sensor's result is its buffer's choice for this exposure, once it has all the readings.
   claim before TimingBuffer<Pose>.choose(buffer, exposure, _) {
