@@ -91,7 +91,6 @@ fn latest_possible<V>(log: Log<V>) -> List<Int> {
       is_within(limits[done], readings, done, 0, done + 1)
     }
 
-    invariant every each in 0..readings.size { reaches_a_limit(limits[each], readings, each) }
     invariant every left in at..readings.size {
       limits[left] == readings[left].arrival.micros() * 1000
     }
@@ -122,6 +121,7 @@ fn latest_possible<V>(log: Log<V>) -> List<Int> {
   limits
 }
 
+// This is `limit_from` in nanoseconds, before it's rounded.
 spec fn exact_limit<V>(other: Reading<V>, reading: Reading<V>) -> Int {
   d = reading.stamp.micros() - other.stamp.micros()
   1000 * (other.arrival.micros() + d) + d.abs()
@@ -160,7 +160,6 @@ fn lowered(take estimates: List<Duration>) -> List<Duration> {
   }
 
   for at in reverse 1..estimates.size {
-    invariant every left in 0..at - 1 { estimates[left] == (old estimates)[left] }
     invariant every done in max(at - 1, 0)..estimates.size {
       estimates[done]
         == min((old estimates)[done], estimates.get(done + 1) else (old estimates)[done])
@@ -171,6 +170,8 @@ fn lowered(take estimates: List<Duration>) -> List<Duration> {
 
   estimates
 }
+
+// The rest of this file proves what a sample's time is, and that it keeps the samples' order.
 
 // The pairing's two readings have these indexes.
 spec fn Timeline.is_at(self, pairing: Pairing, first: Int, second: Int) -> Bool {
@@ -221,30 +222,16 @@ proof fn neighbors_keep_order<V>(
   require earlier.sample_time() <= later.sample_time()
   claim timeline.time_between(a, b, earlier.weight) <= timeline.time_between(c, d, later.weight)
 
-  times = timeline.times
   prove a <= b <= a + 1 and c <= d <= c + 1
-  between_keeps_order(times[a].micros(), times[b].micros(), earlier.weight, later.weight)
-  between_keeps_order(times[c].micros(), times[d].micros(), later.weight, earlier.weight)
+
   place_is_between(earlier)
   place_is_between(later)
-  if b <= c {
-    prove times[b] <= times[c]
-  } else if d <= a {
-    prove later.second.number <= earlier.first.number
-    prove earlier.sample_time() == later.sample_time() and d == a
-    prove a == b or earlier.weight == 0
-    prove c == d or later.weight == 1_000_000
-  } else {
+
+  // Samples that overlap have the same two readings. The rest follow from the times being in order.
+  if c < b and a < d {
     prove a == c and b == d and earlier.first.number < earlier.second.number
     prove earlier.weight <= later.weight
   }
-}
-
-proof fn between_keeps_order(from: Int, to: Int, weight: Weight, other: Weight) {
-  require from <= to
-  claim from <= between(from, to, weight) <= to
-  claim if weight <= other { between(from, to, weight) <= between(from, to, other) }
-  claim between(from, to, 0) == from and between(from, to, 1_000_000) == to
 }
 
 proof fn place_is_between(pairing: Pairing) {
