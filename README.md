@@ -1,6 +1,6 @@
 # camtrack
 
-A digital backdrop has to follow the camera, though the position and lens readings arrive on different clocks. camtrack plays a simulated take to two trackers. It lists the frames where they differ, and how long each takes to regain synchronization.
+A digital backdrop has to follow the camera, though the position and lens readings arrive on different clocks. camtrack plays a take to two trackers, from a simulation or from a stage's own recorded readings. It lists the frames where they differ, and how long each takes to regain synchronization.
 
 | | Old: the Rust crate in legacy/ | New: src/timing_buffer.stet and src/clock_offset.stet |
 |-|-|-|
@@ -48,7 +48,7 @@ worst measured error      0.0ms  0.0ms
     tmp/main takes/bad_day.take --csv               # every frame's position and lens
     echo 'lens stall at 2s for 200ms' | tmp/main    # reads the take from standard input
 
-The CSV is in seconds, millimeters and degrees. The command exits with 0 whether or not the trackers differ, 1 for a mistake in the take, 2 for a wrong option or a file that can't be read, and 3 if output was lost. If its reader stops early, as `head` does, it exits quietly with 141.
+The CSV is in seconds, millimeters and degrees, and an infinite focus is `inf`. The command exits with 0 whether or not the trackers differ, 1 for a mistake in the take or the recording, 2 for a wrong option or a file that can't be read, and 3 if output was lost. If its reader stops early, as `head` does, it exits quietly with 141.
 
 ## Describing a take
 
@@ -71,25 +71,111 @@ Each line has one setting or incident, and `#` begins a comment. Any line that b
 
 Every frame's results are kept in memory. At the default rates, an hour's take needs about a second and 40 MB, and a day's about 20 seconds and 900 MB, or 2.3 GB if every frame is listed. That grows with the frame rate, so a day at 1000 frames a second would need over 25 GB. A stall also keeps all its readings, which can take 300 MB for each million.
 
+## Playing a recording
+
+`--readings FILE` replaces the simulated sensors, and works with every option. The take may then give only `length`, `fps` and `delay`.
+
+```
+$ cat recordings/reset.take
+length 440ms
+fps 25
+delay 100ms
+$ cat recordings/reset.csv
+# Both sensors are read ten times a second. The lens's clock is set 120 ms ahead at 150 ms.
+position,0,0,3600.0,-0.02,100,0,1700,10,0,0
+position,1,0,3600.1,0.08,110,0,1700,11,0,0
+position,2,0,3600.2,0.18,120,0,1700,12,0,0
+position,3,0,3600.3,0.28,130,0,1700,13,0,0
+position,4,0,3600.4,0.38,140,0,1700,14,0,0
+position,5,0,3600.5,0.48,150,0,1700,15,0,0
+lens,0,0,7.00,-0.05,50,3000
+lens,1,0,7.10,0.05,50,4000
+lens,2,1,7.32,0.15,50,6000
+lens,3,1,7.42,0.25,50,12000
+lens,4,1,7.52,0.35,50,inf
+lens,5,1,7.62,0.45,50,inf
+$ tmp/main recordings/reset.take --readings recordings/reset.csv --summary
+Frames that differ: 9 of 11
+
+Time to regain sync, to within 2ms    old     new
+lens reset at 150ms                 never  10.0ms
+
+Frames                        old    new
+measured                       11      9
+held                            0      2
+missing                         0      0
+in sync                         2      9
+blended across a reset          5      0
+blended across a dropout        0      0
+moved backward                  0      0
+worst measured error      115.7ms  0.0ms
+```
+
+Each line is one reading, and the sensors' lines may be mixed in any way. Comments, blank lines and line endings are as in a take, and spaces around fields are ignored. A sensor with no lines is missing throughout.
+
+    position,NUMBER,RESETS,STAMP,ARRIVAL,X,Y,Z,PAN,TILT,ROLL
+    lens,NUMBER,RESETS,STAMP,ARRIVAL,FOCAL_LENGTH,FOCUS
+
+| Field | Meaning | Range |
+|-|-|-|
+| NUMBER | Counts the sensor's readings, lost ones included. It must rise | 0 to 4294967295 |
+| RESETS | Counts its clock's resets. It may not fall | 0 to 4294967295 |
+| STAMP | When it was taken, by the sensor's clock | Within 4000000000 s of zero, to six decimals |
+| ARRIVAL | When it arrived, by the stage's clock, on which frame 0 is exposed at zero. It may not fall | Within 172800 s of zero, to six decimals |
+| X, Y, Z | Millimeters | Within 1000000 of zero |
+| PAN, TILT, ROLL | Degrees | Within 180 of zero |
+| FOCAL_LENGTH, FOCUS | Millimeters | 1 to 1000000, and FOCUS may be `inf` |
+
+There's a reset between a sensor's successive readings if RESETS rises or STAMP doesn't. **A sensor without a count gives 0 throughout, so its clock's forward jumps go unnoticed.** The new tracker blends across them, and hindsight dates the readings before one too early, by about the size of the jump.
+
+The whole recording is checked before anything is printed, and is kept in memory. At the default rates, an hour's needs about 2 seconds and 130 MB, and a day's about a minute and 3 GB.
+
+### Hindsight
+
+Nobody knows a recording's true times, so hindsight replaces them in the report and the CSV. The trackers never see it. **It's an estimate, and is blind to any fixed delay:** if every reading takes 20 ms to arrive, both trackers lag by 20 ms, and no error shows.
+
+- A reading's time is the least value of `arrival + d + |d|/1000` over its sensor's readings between the same resets, including itself and those after the take's end. `arrival` is the other reading's, and `d` is this stamp minus the other's. Then, working backward, a time that's later than the next reading's is lowered to that.
+- A sample's time lies between its two readings' times, by its weight. All times are rounded down to a microsecond.
+- For the rule on dropouts, two readings' gap is by their stamps, or by their times across a reset.
+
+These incidents each get a row of times to regain sync, if they start during the take. They're ordered by start, then position before lens, and then as here.
+
+| Row | Found where | It runs |
+|-|-|-|
+| `lens reset at T` | There's a reset | At the time of the first reading after it |
+| `lens dropout at T for D` | Three or more readings in a row are lost, or any in a gap of over 250 ms | From the time of the reading before it to that of the one after |
+| `lens stall at T for D` | An unbroken series of readings each arrive over 100 ms after their times | From the first's time to the last's arrival |
+
+## Limits of the comparison
+
+- **Resets have to be counted.** A small reset looks just like a slow cable. Without a count, only a reset that makes the stamps stand still or go back is noticed, and even a jump forward of hours is blended across. Simulated sensors always count theirs.
+- **The old module is a stand-in,** of a conventional design: a running average of the offset, a filter for outliers and a ring buffer. It ignores the count of resets. Its buffer has 1024 readings, so if more than that are taken during `delay`, it can't measure, and holds a reading from after the frame. Its breaches of the rules are counted, and not prevented.
+- **Short gaps are bridged.** One or two lost readings are blended across, and the frame is called measured, if the gap is at most 250 whole milliseconds. At the default rates it's at most 30 ms. Readings with successive numbers are blended however far apart they are.
+- **A measured frame can lag after a stall.** The new tracker lets the offset rise as fast as the worst drift, so a frame that's served from the burst can lag by up to 2 ms for each second of the stall. `lens stall at 1s for 10.04s` gives one that lags by 7.3 ms, and a 90 s stall can give 180 ms if a dropout hides the burst's newest readings. Such a frame is marked measured, but beyond the tolerance it isn't in sync.
+
 ## What's proved
 
-These hold for every take that runs to its end.
+These hold for every take that runs to its end, whether it's simulated or recorded.
 
 **Every frame**
 - It gets exactly one result from each tracker, in order. It's marked measured just when both sensors are, missing just when either is, and otherwise held.
 
 **The new tracker**
 - It never pairs two readings whose counts of clock resets differ, or that have more than two lost readings between them. If any are lost, a measured sample's two stamps are at most 250 whole milliseconds apart. That the simulation counts its resets rightly is only tested.
-- For each sensor, its sample time never moves backward, even across missing frames. That's so both as a place in the sensor's sequence of readings and by the stage's clock. That a reading's value is the camera's at that time is only tested.
+- For each sensor, its sample time never moves backward, even across missing frames. That's so both as a place in the sensor's sequence of readings and by the stage's clock, which for a recording means by hindsight. That a simulated reading's value is the camera's at that time is only tested.
 - A measured value is what the Rust blending returned for the two received readings that the sample names, at the sample's weight. A held one is a received reading as it came, or the last sample again.
 - A measured sample has a reading on each side of the frame, by the tracker's estimate of the clock's offset. How close that estimate is to the truth is only tested.
 - It doesn't give up on a frame that it could serve. Once a clock is locked (NOTES.md), a frame between two readings that may be paired is measured, unless that would go back in time. With no such pair, the earlier reading is held for 250 ms, and after that the frame is missing. If no locked clock has a reading as old as the frame, the last sample is repeated, with no limit on its age, and that's only tested. It drops only readings that a frame has passed, and those of a clock that was reset before it locked.
 
 **The comparison**
-- Each reading that the simulation sends goes to exactly one frame, if it arrives before the last is drawn. That's the first frame that's drawn at or after its arrival. Which readings are lost, and how long the rest take, is only tested.
-- For each frame, both trackers are called once with those same readings, and their own results are kept. What the Rust does with them is only tested.
+- Each reading that the simulation sends, or that's read from a recording, goes to exactly one frame, if it arrives before the last is drawn. That's the first frame that's drawn at or after its arrival. Which simulated readings are lost, and how long the rest take, is only tested.
+- For each frame, both trackers are called once with those same readings, and their own results are kept. They're given nothing else but the frame's exposure, so neither sees hindsight or a reading that hasn't arrived. What the Rust does with them is only tested.
 - The list has just the frames where a sensor's marks or readings differ, or its two times are further apart than `--tolerance`, each once and in order.
 - Unless `--summary` or `--csv` is given, the printed report has a table with two rows for each of those frames, the first beginning with its number. The other cells are only tested, and so is the way from the command line to the printing.
+
+**A recording**
+- Once a line's fields are read, its reading is refused just if its NUMBER, RESETS or ARRIVAL is out of order, and is otherwise kept. Its count of resets differs from the previous reading's just if RESETS rises or STAMP doesn't. Splitting the file into lines and reading the fields are only tested.
+- Each reading's time by hindsight is just the one that's defined above, and so is each sample's, from its sensor's readings. Choosing that sensor, the gaps for the rule on dropouts, and finding the incidents are only tested.
 
 **The time to regain sync**
 - For each incident and tracker, it's the wait from the incident's end to the first of five frames in a row on which that sensor is in sync (NOTES.md). There's no time just if the take has no such five. The simulation's true times, which this is judged by, are only tested, and so is the printing.
@@ -102,7 +188,9 @@ These hold for every take that runs to its end.
   - At the default rates, with up to 2 ms of jitter, it recovers within a reading or two, and holds or misses a frame only near an incident.
 - That the old tracker blends readings that have arrived, with the same blending, on generated takes.
 - The simulation's dropouts, stalls and counts of resets, the report's rows and its totals. These are compared with plain models on generated takes.
-- The simulation's stamps, jitter and loss, reading a take, the CSV and the exit codes.
+- That a simulated take's readings, played as a recording, give the same marks, readings, weights and values, on generated takes.
+- That a frame is the same when the readings that arrive after it's drawn are cut from the recording. This, the gaps and the incidents are checked on generated recordings, the last two against plain models.
+- The simulation's stamps, jitter and loss, reading a take or a recording, the CSV and the exit codes.
 - All of the Rust code, including the blend's arithmetic.
 
 ## What's checked at run time

@@ -57,6 +57,8 @@ fn dropouts<V>(timeline: Timeline<V>) -> List<Period> {
   for at in 1..readings.size {
     (first, second) = (readings[at - 1].id, readings[at].id)
     lost = Int(second.number) - first.number - 1
+
+    // Most readings follow no loss, so their gaps aren't looked up.
     if lost > 0 and camera.is_dropout(lost, timeline.gap(first, second)) {
       periods.push(Period { start: timeline.times[at - 1], end: timeline.times[at] })
     }
