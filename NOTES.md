@@ -1,8 +1,7 @@
 # Notes
 
 ## Open questions
-- **Does a reset or a dropout break a recording's stall?** The ticket says "an unbroken series of readings". Here only a reading that isn't late ends one, since a cable can stay blocked through either, and one late reading is enough to make one.
-- **Is a gap of 250.5 ms a dropout?** Today's rule counts a gap in whole milliseconds, so that a rounded stamp can't decide, and the ticket keeps it. So lost readings are bridged in a gap of up to 250.999 ms. A simulated gap is never more than a rounding over 250 ms without being far over, but a recorded one can be.
+- **Should lowering a trim take the backdrop back?** The ticket says that a trim applies in full at once, so lowering one by more than a frame's length moves the aim back, and rule 3 forbids following it. Here rule 3 wins: the new tracker repeats its last sample, marked as held, until the aim catches up, which can take a second. The old tracker goes back, and that's counted.
 
 ## Rules that must always hold
 These hold for simulated takes and for recordings.
@@ -11,20 +10,25 @@ These hold for simulated takes and for recordings.
 2. Samples from opposite sides of a clock reset are never blended. In a recording, there's a reset between a sensor's successive readings if RESETS rises or STAMP doesn't.
 3. The chosen sample time never moves backward during a take, so the backdrop never shows an earlier moment than it has already shown.
 4. A frame is never called measured if it was made up across a dropout. That means three or more lost readings in a row, or any that leave a gap of more than 250 ms.
-5. The comparison is fair: both trackers get the same readings, none before it arrives, and both use the same blending.
+5. The comparison is fair: both trackers get the same aims and the same readings, none before it arrives, and both use the same blending.
 6. No frame where the two differ is left off the list.
 7. Hindsight only judges. A frame's marks, readings, weights and values never depend on a reading that arrives after it's drawn.
 8. A simulated take's readings, played as a recording, give the same marks, readings and weights.
+9. A take whose trims are all 0s answers as it does without them.
+10. A trim never changes the other sensor's samples, or any frame exposed before its time.
 
 ## Other rules
 - A frame differs if either sensor has a different mark or different readings, or if the two blends show moments further apart than the tolerance.
-- A sensor is in sync on a frame if it's measured, within the tolerance of the true time, and not blended across a reset or a dropout. For a recording, hindsight stands in for the true time.
-- The time to regain sync runs from an incident's end to the first of five frames in a row on which that sensor is in sync. A later incident can lengthen it. "Never" means that the take ended before there were five, as it always does after an incident in the last four frames.
+- A sensor is in sync on a frame if it's measured, its true time is within the tolerance of its aim, and it's not blended across a reset or a dropout. For a recording, hindsight stands in for the true time.
+- The time to regain sync runs from an incident's end to the exposure of the first of five frames in a row on which that sensor is in sync. A later incident can lengthen it. "Never" means that the take ended before there were five, as it always does after an incident in the last four frames.
 - The new tracker doesn't use a clock, at the start or after a reset, until two neighboring readings have arrived at about the pace that they were taken.
-- If a corrected offset would take the new tracker's sample back in time, it repeats its last sample, marked as held.
+- If a corrected offset or a lowered trim would take the new tracker's sample back in time, it repeats its last sample, marked as held. A frame whose aim is over 250 ms into a dropout is still missing.
+- A trim that was too large costs the new tracker no readings. Once it's lowered, frames are measured as soon as that wouldn't go back in time.
+- A dropout's gap counts in whole milliseconds, so one of 250.999 ms isn't more than 250 ms.
+- Only a reading that isn't late ends a recording's stall. A reset or a dropout doesn't.
 - Simulated sensors start two seconds before the first frame, and every simulated take has the same camera move.
 - Simulated readings arrive in order, with no fixed delay. No tracker could tell such a delay from a clock's offset, so it's taken to have been calibrated out.
-- If a take gives a setting twice, the later one counts. An incident has to start before the take ends.
+- If a take gives a setting twice, the later one counts. So does the later of two trims for the same sensor and time. An incident or a trim has to start before the take ends.
 - The lines of a take or a recording may end in LF, CR LF or CR.
 - A recording's numbers may have a sign, and all but NUMBER and RESETS an exponent, as in `1e-05`. Zeros after a time's sixth decimal are allowed.
 - A recording's incident may last 0s or over 24h, though a take's can't.
