@@ -213,7 +213,7 @@ test "a bad line is refused by its file and its number, however late it is" with
 
 test "a take that describes the sensors can't be played from a recording" with scenarios {
   plan = "length 1s\nlens rate 100\n"
-  problem = "line 2: with --readings, a take may give only length, fps and delay\n"
+  problem = "line 2: with --readings, a take may give only length, fps, delay and trims\n"
   scenarios.run(
     main,
     autostart: false,

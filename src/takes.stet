@@ -22,7 +22,11 @@ pub data Take {
   position: SensorSetup = SensorSetup { rate: 250 },
   lens: SensorSetup = SensorSetup { rate: 100 },
   incidents: List<Incident> = [],
+  trims: List<Trim> = [],  // in the order of their lines
 }
+
+// From `start` on, the sensor is sampled this long after each frame's exposure.
+pub data Trim { sensor: Sensor, start: Start, amount: Delay }
 
 // How long an incident lasts. A take's description gives a Length, but one that's found in a
 // recording may take no time, or run until the latest arrival.
@@ -86,30 +90,39 @@ pub table Problem | message: LogLine {
   bad_drift       | "expected a whole number of parts per million, from -1000 to 1000"
   bad_loss        | "expected a percentage from 0 to 100, with up to three decimals"
   after_the_end   | "this incident starts after the take has ended"
-  only_simulated  | "with --readings, a take may give only length, fps and delay"
+  late_trim       | "this trim starts after the take has ended"
+  only_simulated  | "with --readings, a take may give only length, fps, delay and trims"
 }
 
 pub data BadLine { number: Int, problem: Problem }
 
-// A take that's played from a recording says nothing about the sensors.
+// A take that's played from a recording says nothing about the sensors but their trims.
 pub fn parse(text: Str, is_recorded: Bool = false) -> Take {
-  var plan = Take {}, incident_lines = List<Int>()
+  var plan = Take {}, incident_lines = List<Int>(), trim_lines = List<Int>()
   for index, line in text.replace("\r\n", "\n").replace("\r", "\n").lines() {
     (content, _comment) = line.cut('#')
     words = content.words().list()
-    if is_recorded and words is not ([] | ["length" | "fps" | "delay", ..]) {
+    if is_recorded and words is not ([] | ["length" | "fps" | "delay", ..] | [_, "trim", ..]) {
       fail BadLine { number: index + 1, problem: :only_simulated }
     }
 
     plan.apply(words) catch problem { fail BadLine { number: index + 1, problem } }
 
     incident_lines.grow_to(plan.incidents.size, index + 1)
+    trim_lines.grow_to(plan.trims.size, index + 1)
   }
 
-  // This is checked last, because the length may be given after the incidents.
+  // This is checked last, because the length may be given after the incidents and the trims.
+  var late_lines = List<BadLine>()
   if plan.incidents.find_where(incident => incident.start >= plan.length) is some(late) {
-    fail BadLine { number: incident_lines[late], problem: :after_the_end }
+    late_lines.push(BadLine { number: incident_lines[late], problem: :after_the_end })
   }
+
+  if plan.trims.find_where(trim => trim.start >= plan.length) is some(late) {
+    late_lines.push(BadLine { number: trim_lines[late], problem: :late_trim })
+  }
+
+  if late_lines.min_by(line => line.number) is some(first) { fail first }
 
   plan
 }
@@ -121,6 +134,8 @@ fn Take.apply(edit self, words: [Str]) {
     ["fps", word] => @fps = read_fps(word) else fail Problem.bad_fps
     ["delay", word] => @delay = read_delay(word) else fail Problem.bad_delay
     ["seed", word] => @seed = word.to_int() else fail Problem.bad_seed
+    [sensor, "trim", amount] => @trims.push(read_trim(sensor, "0s", amount))
+    [sensor, "trim", "at", start, "to", amount] => @trims.push(read_trim(sensor, start, amount))
     ["position", name, word] => @position.set(name, word)
     ["lens", name, word] => @lens.set(name, word)
     [sensor, kind, "at", start, ..] => @incidents.push(Incident {
@@ -139,6 +154,14 @@ fn SensorSetup.set(edit self, name: Str, word: Str) {
     "jitter" => @jitter = read_delay(word) else fail Problem.bad_delay
     "loss" => @loss = read_percent(word) else fail Problem.bad_loss
     else => fail Problem.unknown_line
+  }
+}
+
+fn read_trim(sensor: Str, start: Str, amount: Str) -> Trim {
+  Trim {
+    sensor: Sensor.from_name(sensor) else fail Problem.unknown_line,
+    start: read_start(start) else fail Problem.bad_start,
+    amount: read_delay(amount) else fail Problem.bad_delay,
   }
 }
 

@@ -33,7 +33,7 @@ test "each setting goes to its own field, and its own sensor" (plan: Take) {
     text.add("{name} jitter {setup.jitter}\n{name} loss {setup.loss}\n")
   }
 
-  expect parse(text) == Take { ..plan, incidents: [] }
+  expect parse(text) == Take { ..plan, incidents: [], trims: [] }
 }
 
 expect parse("lens stall at 12s for 300ms\nlength 20s").incidents
@@ -54,6 +54,39 @@ test "an incident reads back as it's shown" (incident: Incident) {
     expect parse(text).incidents == [incident]
   } else {
     expect parse(text) fails BadLine { number: 2, problem: :after_the_end }
+  }
+}
+
+test "trims are kept in the order of their lines, and one with no time starts at 0s" {
+  text = "lens trim at 12s to 1s\nposition trim 35ms # by eye\nlens trim 0s\nlength 20s"
+  expect parse(text, is_recorded: each(false, true)) == Take {
+    length: 20s,
+    trims: [
+      Trim { sensor: :lens, start: 12s, amount: 1s },
+      Trim { sensor: :position, start: 0s, amount: 35ms },
+      Trim { sensor: :lens, start: 0s, amount: 0s },
+    ],
+  }
+}
+
+test "any trim is read, if it starts before the take ends" (trim: Trim, length: Length) {
+  text = "{trim.sensor.name} trim at {trim.start} to {trim.amount}\nlength {length}"
+  if trim.start < length {
+    expect parse(text) == Take { length, trims: [trim] }
+  } else {
+    expect parse(text) fails BadLine { number: 1, problem: :late_trim }
+  }
+}
+
+test "of a late trim and a late incident, the first line is named" {
+  expect parse("lens trim 1ms\nlens trim at 11s to 0s\nlens reset at 10s") fails BadLine {
+    number: 2,
+    problem: :late_trim,
+  }
+
+  expect parse("lens trim 1ms\nlens reset at 11s\nlens trim at 10s to 0s") fails BadLine {
+    number: 2,
+    problem: :after_the_end,
   }
 }
 
@@ -95,12 +128,23 @@ test "a bad line is refused with its number and its problem" {
     ("position drift 1001", :bad_drift),
     ("lens loss 101", :bad_loss),
     ("lens reset at 10s", :after_the_end),
+    ("lens trim", :unknown_line),
+    ("crane trim 5ms", :unknown_line),
+    ("lens trim 5ms 6ms", :unknown_line),
+    ("lens trim at 1s", :unknown_line),
+    ("lens trim at 1s by 5ms", :unknown_line),
+    ("lens trim at 1s to 5ms for 1s", :unknown_line),
+    ("lens trim 5", :bad_delay),
+    ("lens trim -1us", :bad_delay),
+    ("position trim at 1s to 1.000001s", :bad_delay),
+    ("lens trim at -1us to 5ms", :bad_start),
+    ("lens trim at 10s to 0s", :late_trim),
   )
   expect parse("lens reset at 1s\n\n{line}\nseed 2") fails BadLine { number: 3, problem }
     and problem == expected
 }
 
-test "a recorded take gives only its length, frame rate and delay" {
+test "a recorded take gives only its length, frame rate, delay and trims" {
   timing = "length 2s\n\nfps 25 # PAL\ndelay 0s\n"
   expect parse(timing, is_recorded: true) == Take { length: 2s, fps: 25, delay: 0s }
 
