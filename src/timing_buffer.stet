@@ -92,9 +92,12 @@ fn Run.is_continued_by(self, reading: Reading<V>) -> Bool {
   reading.id.resets == @resets and @readings.last() is some(last) and reading.stamp > last.stamp
 }
 
+// Samples the sensor at a frame's aim, and drops the readings that its exposure has passed. Those
+// between the two are kept, since a later frame needs them if the trim is lowered.
 pub fn TimingBuffer.choose<V: Copy + Owned>(
   edit self,
   exposure: Duration,
+  aim: Duration,
   blend: fn(V, V, Weight) -> V,
 ) -> Outcome<V> {
   claim @reached() >= old @reached()
@@ -109,14 +112,14 @@ pub fn TimingBuffer.choose<V: Copy + Owned>(
     :missing => identical(@latest, old @latest)
   }
 
-  // A measured sample has a reading on each side of the frame, by a clock that's locked.
+  // A measured sample has a reading on each side of the aim, by a clock that's locked.
   claim if result is :measured(sample) {
     any run in old @runs {
       any at in 1..run.readings.size {
         run.clock.is_locked
           and run.readings[at - 1].id == sample.pairing.first
           and run.readings[at].id == sample.pairing.second
-          and run.readings[at - 1].stamp <= run.clock.stamp_at(exposure) < run.readings[at].stamp
+          and run.readings[at - 1].stamp <= run.clock.stamp_at(aim) < run.readings[at].stamp
       }
     }
   }
@@ -133,13 +136,20 @@ pub fn TimingBuffer.choose<V: Copy + Owned>(
     }
   }
 
-  // The frame gets the best that its readings allow, and only the readings before those are
-  // dropped.
+  // The frame gets the best that the readings at its aim allow.
+  claim every index, run in old @runs {
+    every at in 0..run.readings.size {
+      if is_run_for(old @runs, index, aim) and run.is_last_before(at, aim) {
+        is_best(result, run.readings[at..], run.clock.stamp_at(aim), old @reached())
+      }
+    }
+  }
+
+  // Whatever the aim, only the readings before those at the exposure are dropped.
   claim every index, run in old @runs {
     every at in 0..run.readings.size {
       if is_run_for(old @runs, index, exposure) and run.is_last_before(at, exposure) {
-        is_best(result, run.readings[at..], run.clock.stamp_at(exposure), old @reached())
-          and @runs.first() is some(kept)
+        @runs.first() is some(kept)
           and identical(kept.readings, run.readings[at..])
           and kept.clock == run.clock
           and identical(@runs[1..], (old @runs)[index + 1..])
@@ -149,7 +159,10 @@ pub fn TimingBuffer.choose<V: Copy + Owned>(
 
   claim if not (old @runs).any(run => run.reaches_back_to(exposure)) { identical(@runs, old @runs) }
 
-  outcome = @select(exposure, blend) else return @repeat_latest()
+  selected = @select(aim, blend)
+  @drop_passed(exposure)
+
+  outcome = selected else return @repeat_latest()
   :measured(sample) | :held(sample) = outcome else return :missing
   if @latest is some(latest) and sample.pairing.sample_time() < latest.pairing.sample_time() {
     return @repeat_latest()
@@ -159,25 +172,23 @@ pub fn TimingBuffer.choose<V: Copy + Owned>(
   outcome
 }
 
-// If a corrected offset would take the camera back in time, it waits where it is.
+// If a corrected offset or a lowered trim would take the camera back in time, it waits where it is.
 fn TimingBuffer.repeat_latest<V: Copy>(self) -> Outcome<V> {
   if @latest is some(sample) { :held(sample) } else { :missing }
 }
 
-// Drops the readings that this frame has passed, and samples the oldest that are left. Returns none
-// if no usable reading is as old as the frame.
+// Returns none if no usable reading is as old as the aim.
 fn TimingBuffer.select<V: Copy + Owned>(
-  edit self,
-  exposure: Duration,
+  self,
+  aim: Duration,
   blend: fn(V, V, Weight) -> V,
 ) -> Outcome<V>? {
-  @runs.remove_range(0, try @runs.find_last_where(run => run.has_begun_by(exposure)))
-  edit run = @runs[0]
-  target = run.clock.stamp_at(exposure)
-  run.readings.remove_range(0, run.readings.partition_point(each => each.stamp <= target) - 1)
+  run = try @runs.last_where(each => each.has_begun_by(aim))
+  target = run.clock.stamp_at(aim)
+  at = run.find_reading_at(aim)
 
-  first = run.readings[0]
-  if run.readings.get(1) is some(second) and are_neighbors(first, second) {
+  first = run.readings[at]
+  if run.readings.get(at + 1) is some(second) and are_neighbors(first, second) {
     return :measured(blended(first, second, target, blend))
   }
 
@@ -186,8 +197,21 @@ fn TimingBuffer.select<V: Copy + Owned>(
   :held(Sample { pairing, value: first.value })
 }
 
-fn Run.has_begun_by(self, exposure: Duration) -> Bool {
-  @clock.is_locked and @readings[0].stamp <= @clock.stamp_at(exposure)
+fn TimingBuffer.drop_passed(edit self, exposure: Duration) {
+  current = @runs.find_last_where(run => run.has_begun_by(exposure)) else return
+  @runs.remove_range(0, current)
+  edit run = @runs[0]
+  run.readings.remove_range(0, run.find_reading_at(exposure))
+}
+
+fn Run.has_begun_by(self, time: Duration) -> Bool {
+  @clock.is_locked and @readings[0].stamp <= @clock.stamp_at(time)
+}
+
+// Finds the last reading that wasn't taken after this time, by which the run has to have begun.
+fn Run.find_reading_at(self, time: Duration) -> Int {
+  target = @clock.stamp_at(time)
+  @readings.partition_point(each => each.stamp <= target) - 1
 }
 
 fn are_neighbors<V>(first: Reading<V>, second: Reading<V>) -> Bool {
@@ -245,20 +269,20 @@ spec fn may_lock<V>(first: Reading<V>, second: Reading<V>) -> Bool {
   is_bridged(first, second) and (second.arrival - first.arrival - elapsed).abs() <= elapsed / 2
 }
 
-// A frame belongs to the newest run whose clock is locked, and that has a reading as old as it.
-spec fn is_run_for<V>(runs: [Run<V>], index: Int, exposure: Duration) -> Bool {
+// A time belongs to the newest run whose clock is locked, and that has a reading as old as it.
+spec fn is_run_for<V>(runs: [Run<V>], index: Int, time: Duration) -> Bool {
   0 <= index < runs.size
-    and runs[index].reaches_back_to(exposure)
-    and every newer in index + 1..runs.size { not runs[newer].reaches_back_to(exposure) }
+    and runs[index].reaches_back_to(time)
+    and every newer in index + 1..runs.size { not runs[newer].reaches_back_to(time) }
 }
 
-spec fn Run.reaches_back_to(self, exposure: Duration) -> Bool {
-  @clock.is_locked and @readings.any(reading => reading.stamp <= @clock.stamp_at(exposure))
+spec fn Run.reaches_back_to(self, time: Duration) -> Bool {
+  @clock.is_locked and @readings.any(reading => reading.stamp <= @clock.stamp_at(time))
 }
 
-// By the run's clock, this is its last reading that wasn't taken after the exposure.
-spec fn Run.is_last_before(self, at: Int, exposure: Duration) -> Bool {
-  target = @clock.stamp_at(exposure)
+// By the run's clock, this is its last reading that wasn't taken after the time.
+spec fn Run.is_last_before(self, at: Int, time: Duration) -> Bool {
+  target = @clock.stamp_at(time)
   0 <= at < @readings.size
     and @readings[at].stamp <= target
     and (at + 1 == @readings.size or target < @readings[at + 1].stamp)

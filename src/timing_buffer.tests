@@ -26,8 +26,8 @@ fn mix(first: Duration, second: Duration, weight: Weight) -> Duration {
   first + (second - first) * weight / full_weight
 }
 
-fn shown(edit buffer: TimingBuffer<Duration>, exposure: Duration) -> Text {
-  match buffer.choose(exposure, mix) {
+fn shown(edit buffer: TimingBuffer<Duration>, exposure: Duration, trim: Duration = 0s) -> Text {
+  match buffer.choose(exposure, exposure + trim, mix) {
     :measured(sample) => "measured {sample.value}"
     :held(sample) => "held {sample.value}"
     :missing => "missing"
@@ -84,7 +84,7 @@ test "an uncounted jump forward is blended by its stamps, however long it is" {
   var buffer = TimingBuffer<Duration>()
   feed(edit buffer, 0, 5)
   feed(edit buffer, 6, 9, ahead: each(24h, 1_800_000_000s, 4_000_000_000s))
-  expect buffer.choose(55ms, mix).pairing() is some(pairing) and pairing.weight == 999_999
+  expect buffer.choose(55ms, 55ms, mix).pairing() is some(pairing) and pairing.weight == 999_999
 }
 
 test "the burst after a stall doesn't shift the frames" {
@@ -111,6 +111,34 @@ test "the camera waits instead of going back" {
   expect shown(edit buffer, 45ms) == "measured 45ms"
   expect shown(edit buffer, each(44ms, 15ms)) == "held 45ms"
   expect shown(edit buffer, 46ms) == "measured 46ms"
+}
+
+test "a frame is sampled at its aim, and waits for a lowered one to catch up" {
+  var buffer = TimingBuffer<Duration>()
+  feed(edit buffer, 0, 9)
+  expect shown(edit buffer, 10ms, trim: 35ms) == "measured 45ms"
+  expect shown(edit buffer, 44ms) == "held 45ms"
+  expect shown(edit buffer, 45ms) == "measured 45ms"
+  expect shown(edit buffer, 50ms, trim: 290ms) == "held 90ms"
+  expect shown(edit buffer, 51ms, trim: 290ms) == "missing"
+}
+
+test "a trim that was too large loses no readings, even those from before a reset" {
+  var buffer = TimingBuffer<Duration>()
+  feed(edit buffer, 0, 5)
+  feed(edit buffer, 6, 9, resets: each(0, 1))
+  expect shown(edit buffer, 5ms) == "measured 5ms"
+  expect shown(edit buffer, 15ms, trim: 1s) == "missing"
+  expect shown(edit buffer, 25ms) == "measured 25ms"
+}
+
+test "an aim that's lowered into a dropout is held for 250 ms, and then missing" {
+  var buffer = TimingBuffer<Duration>()
+  feed(edit buffer, 0, 5)
+  feed(edit buffer, 50, 55)
+  expect shown(edit buffer, 15ms, trim: 500ms) == "measured 515ms"
+  expect shown(edit buffer, 300ms) == "held 515ms"
+  expect shown(edit buffer, 301ms) == "missing"
 }
 
 test "readings that the frames have passed are dropped" {

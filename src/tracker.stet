@@ -34,13 +34,15 @@ pub fn Tracker.track(edit self, input: FrameInput) -> FrameResult {
   claim if result.pairing(:lens) is some(pairing) { skips_none(@lenses.received, pairing) }
 
   // Each sensor's result is its buffer's choice for this exposure, once it has all the readings.
-  claim before TimingBuffer<Pose>.choose(buffer, exposure, _) {
+  claim before TimingBuffer<Pose>.choose(buffer, exposure, aim, _) {
     exposure == input.exposure
+      and aim == exposure
       and buffer.received.size == (old @positions.received).size + input.positions.size
   }
 
-  claim before TimingBuffer<Lens>.choose(buffer, exposure, _) {
+  claim before TimingBuffer<Lens>.choose(buffer, exposure, aim, _) {
     exposure == input.exposure
+      and aim == exposure
       and buffer.received.size == (old @lenses.received).size + input.lenses.size
   }
 
@@ -76,7 +78,15 @@ pub fn Tracker.track(edit self, input: FrameInput) -> FrameResult {
   for reading in input.lenses { @lenses.receive(reading) }
 
   FrameResult {
-    position: @positions.choose(input.exposure, (a, b, weight) => Legacy.blend_poses(a, b, weight)),
-    lens: @lenses.choose(input.exposure, (a, b, weight) => Legacy.blend_lenses(a, b, weight)),
+    position: @positions.choose(
+      input.exposure,
+      input.exposure,
+      (a, b, weight) => Legacy.blend_poses(a, b, weight),
+    ),
+    lens: @lenses.choose(
+      input.exposure,
+      input.exposure,
+      (a, b, weight) => Legacy.blend_lenses(a, b, weight),
+    ),
   }
 }
