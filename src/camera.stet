@@ -61,6 +61,19 @@ pub fn Outcome.pairing(self) -> Pairing? {
 pub data FrameResult { position: Outcome<Pose>, lens: Outcome<Lens> }
 pub type Sensor = position | lens
 
+// The moment at which a frame samples each sensor: its exposure plus that sensor's trim.
+pub data Aims { position: Duration, lens: Duration }
+
+pub fn Aims.of(self, sensor: Sensor) -> Duration {
+  // The claims about trims and sync see an aim through this, so it mustn't swap them.
+  claim result == if sensor is :position { @position } else { @lens }
+
+  match sensor {
+    :position => @position
+    :lens => @lens
+  }
+}
+
 pub fn FrameResult.pairing(self, sensor: Sensor) -> Pairing? {
   // The claims about a whole take see a frame through this, so it mustn't hide or swap a sample.
   claim if sensor is :position {
