@@ -18,7 +18,7 @@ impl OldTracker {
         }
     }
 
-    pub fn track(&mut self, input: &FrameInput) -> FrameResult {
+    pub fn track(&mut self, input: &FrameInput, aims: &Aims) -> FrameResult {
         for reading in &input.positions {
             self.positions.push(reading.into());
         }
@@ -26,8 +26,8 @@ impl OldTracker {
             self.lenses.push(reading.into());
         }
         FrameResult {
-            position: self.positions.sample(input.exposure.0).into(),
-            lens: self.lenses.sample(input.exposure.0).into(),
+            position: self.positions.sample(aims.position.0).into(),
+            lens: self.lenses.sample(aims.lens.0).into(),
         }
     }
 }

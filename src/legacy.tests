@@ -70,7 +70,8 @@ fn track_lens(
   exposure: Duration,
   lenses: [Reading<Lens>],
 ) -> Outcome<Lens> {
-  tracker.track(FrameInput { exposure, positions: [], lenses }).lens
+  aims = Aims { position: exposure, lens: exposure }
+  tracker.track(FrameInput { exposure, positions: [], lenses }, aims).lens
 }
 
 test "the old tracker blends a frame's neighbors, then holds, and then gives up" {

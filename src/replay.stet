@@ -1,5 +1,5 @@
 // Plays one take to both trackers, from the simulation or from a recording.
-import ./camera { FrameResult, Pairing, Sensor }
+import ./camera { Aims, FrameResult, Pairing, Sensor }
 import ./hindsight
 import ./legacy { OldTracker }
 import ./playback { Playback }
@@ -9,13 +9,14 @@ import ./stage { Stage }
 import ./takes { Incident, Take }
 import ./timing_buffer { may_blend }
 import ./tracker { Tracker }
+import ./trims { TrimSchedule, are_aims }
 
 pub table Version | label: Str {
   rust            | "old"
   stet            | "new"
 }
 
-pub data Frame { exposure: Duration, old_result: FrameResult, new_result: FrameResult }
+pub data Frame { exposure: Duration, aims: Aims, old_result: FrameResult, new_result: FrameResult }
 
 pub fn Frame.result_of(self, version: Version) -> FrameResult {
   match version {
@@ -78,6 +79,7 @@ pub fn Replay.new(take plan: Take, take recorded: Recording? = none) -> Replay {
   // Every frame of the take gets exactly one result, in order.
   claim result.frames.size == (old plan).frame_count()
   claim every number, frame in result.frames { frame.exposure == (old plan).exposure(number) }
+  claim every frame in result.frames { are_aims(frame.aims, (old plan).trims, frame.exposure) }
 
   // For each frame the source runs once, and then each tracker is given just what it gave.
   claim before Stage.new(staged) { staged == plan and Stage.new never called }
@@ -85,21 +87,25 @@ pub fn Replay.new(take plan: Take, take recorded: Recording? = none) -> Replay {
     source.delay() == plan.delay and exposure == plan.exposure(Source.next_input.calls.size)
   }
 
-  claim before OldTracker.track(_, input) {
+  claim before OldTracker.track(_, input, _) {
     OldTracker.track.calls.size + 1 == Source.next_input.calls.size
       and last Source.next_input returned given
       and identical(given, input)
   }
 
-  claim before Tracker.track(_, input) {
+  claim before Tracker.track(_, input, _) {
     Tracker.track.calls.size + 1 == Source.next_input.calls.size
       and last Source.next_input returned given
       and identical(given, input)
   }
 
+  // Both are given the aims that the take's trims call for.
+  claim before OldTracker.track(_, input, aims) { are_aims(aims, plan.trims, input.exposure) }
+  claim before Tracker.track(_, input, aims) { are_aims(aims, plan.trims, input.exposure) }
+
   // Neither is given a reading that arrives after the frame is drawn.
-  claim before OldTracker.track(_, input) { has_arrived(input, plan.delay) }
-  claim before Tracker.track(_, input) { has_arrived(input, plan.delay) }
+  claim before OldTracker.track(_, input, _) { has_arrived(input, plan.delay) }
+  claim before Tracker.track(_, input, _) { has_arrived(input, plan.delay) }
 
   // Each frame has the two trackers' own results, and neither is restarted.
   claim OldTracker.new.calls.size == 1 and Tracker.new.calls.size == 1
@@ -109,11 +115,14 @@ pub fn Replay.new(take plan: Take, take recorded: Recording? = none) -> Replay {
   )
   claim Tracker.track.calls.size == result.frames.size
   claim every frame in result.frames {
-    any Tracker.track(_, input) returned tracked {
-      input.exposure == frame.exposure and identical(tracked, frame.new_result)
+    any Tracker.track(_, input, aims) returned tracked {
+      input.exposure == frame.exposure
+        and aims == frame.aims
+        and identical(tracked, frame.new_result)
     }
   }
 
+  schedule = TrimSchedule(plan.trims)
   var source = Source(plan, recorded), old_tracker = OldTracker.new(), new_tracker = Tracker()
   var frames = List<Frame>()
   frames.reserve(plan.frame_count())
@@ -140,11 +149,13 @@ pub fn Replay.new(take plan: Take, take recorded: Recording? = none) -> Replay {
     }
 
     exposure = plan.exposure(number)
+    aims = schedule.aims(exposure)
     input = source.next_input(exposure)
     frames.push(Frame {
       exposure,
-      old_result: old_tracker.track(input),
-      new_result: new_tracker.track(input),
+      aims,
+      old_result: old_tracker.track(input, aims),
+      new_result: new_tracker.track(input, aims),
     })
   }
 
@@ -161,9 +172,9 @@ pub fn Replay.true_time(self, frame: Frame, version: Version, sensor: Sensor) ->
   @source.true_time(sensor, try frame.result_of(version).pairing(sensor))
 }
 
-// Returns how far a frame's sample is from its exposure. It's negative if the sample lags.
+// Returns how far a frame's sample is from its aim. It's negative if the sample lags.
 pub fn Replay.timing_error(self, frame: Frame, version: Version, sensor: Sensor) -> Duration? {
-  @true_time(frame, version, sensor).map(shown => shown - frame.exposure)
+  @true_time(frame, version, sensor).map(shown => shown - frame.aims.of(sensor))
 }
 
 // Readings that a tracker threw away count as lost too.

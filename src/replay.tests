@@ -115,8 +115,8 @@ test "both trackers are given the same readings" {
   var second_stage = Stage(replay.plan), old_tracker = OldTracker.new(), new_tracker = Tracker()
   for frame in replay.frames {
     input = second_stage.next_input(frame.exposure)
-    expect frame.result_of(:rust) == old_tracker.track(input)
-    expect frame.result_of(:stet) == new_tracker.track(input)
+    expect frame.result_of(:rust) == old_tracker.track(input, frame.aims)
+    expect frame.result_of(:stet) == new_tracker.track(input, frame.aims)
   }
 }
 

@@ -55,7 +55,8 @@ test "the worst error leaves out held samples" {
 // A frame in which the old tracker used this lens reading, or none.
 fn frame_showing(number: u32?) -> Frame {
   nothing = FrameResult { position: :missing, lens: :missing }
-  var frame = Frame { exposure: 0s, old_result: nothing, new_result: nothing }
+  aims = camera.Aims { position: 0s, lens: 0s }
+  var frame = Frame { exposure: 0s, aims, old_result: nothing, new_result: nothing }
   id = ReadingId { number: number else return frame, resets: 0 }
   frame.old_result.lens = :held(Sample {
     pairing: Pairing { first: id, second: id, weight: 0 },

@@ -19,7 +19,9 @@ pub fn is_in_sync(
     == (tracked.mark_of(sensor) is :measured
       and tracked.pairing(sensor) is some(pairing)
       and is_unbroken(replay, sensor, pairing)
-      and -tolerance <= replay.source.true_time(sensor, pairing) - frame.exposure <= tolerance)
+      and -tolerance
+        <= replay.source.true_time(sensor, pairing) - frame.aims.of(sensor)
+        <= tolerance)
 
   outcome = frame.result_of(version)
   outcome.mark_of(sensor) is :measured

@@ -1,5 +1,5 @@
 // The replacement tracker: a new timing buffer for each sensor, with the older module's blending.
-import ./camera { FrameInput, FrameResult, Lens, Pose, Sensor }
+import ./camera { Aims, FrameInput, FrameResult, Lens, Pose, Sensor }
 import ./legacy { Legacy }
 import ./timing_buffer { TimingBuffer, is_among, may_blend, may_hold, skips_none }
 
@@ -20,7 +20,7 @@ pub spec fn Tracker.reached(self, sensor: Sensor) -> Int {
   }
 }
 
-pub fn Tracker.track(edit self, input: FrameInput) -> FrameResult {
+pub fn Tracker.track(edit self, input: FrameInput, aims: Aims) -> FrameResult {
   claim every sensor: Sensor { @reached(sensor) >= (old self).reached(sensor) }
   claim every sensor: Sensor {
     if result.pairing(sensor) is some(pairing) {
@@ -33,16 +33,16 @@ pub fn Tracker.track(edit self, input: FrameInput) -> FrameResult {
   claim if result.pairing(:position) is some(pairing) { skips_none(@positions.received, pairing) }
   claim if result.pairing(:lens) is some(pairing) { skips_none(@lenses.received, pairing) }
 
-  // Each sensor's result is its buffer's choice for this exposure, once it has all the readings.
+  // Each sensor's result is its buffer's choice for its own aim, once it has all the readings.
   claim before TimingBuffer<Pose>.choose(buffer, exposure, aim, _) {
     exposure == input.exposure
-      and aim == exposure
+      and aim == aims.position
       and buffer.received.size == (old @positions.received).size + input.positions.size
   }
 
   claim before TimingBuffer<Lens>.choose(buffer, exposure, aim, _) {
     exposure == input.exposure
-      and aim == exposure
+      and aim == aims.lens
       and buffer.received.size == (old @lenses.received).size + input.lenses.size
   }
 
@@ -80,12 +80,12 @@ pub fn Tracker.track(edit self, input: FrameInput) -> FrameResult {
   FrameResult {
     position: @positions.choose(
       input.exposure,
-      input.exposure,
+      aims.position,
       (a, b, weight) => Legacy.blend_poses(a, b, weight),
     ),
     lens: @lenses.choose(
       input.exposure,
-      input.exposure,
+      aims.lens,
       (a, b, weight) => Legacy.blend_lenses(a, b, weight),
     ),
   }

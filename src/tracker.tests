@@ -22,19 +22,29 @@ fn perfect_input(exposure: Duration) -> FrameInput {
   }
 }
 
-test "with perfect clocks, the two trackers give exactly the same results" (micros: u16) {
+test "with perfect clocks, the two trackers give exactly the same results" (
+  micros: u16,
+  position_trim: u8,
+  lens_trim: u8,
+) {
   input = perfect_input(1us * micros)
+  aims = Aims {
+    position: input.exposure + 100us * position_trim,
+    lens: input.exposure + 100us * lens_trim,
+  }
+
   var tracker = Tracker(), old_tracker = OldTracker.new()
-  frame = tracker.track(input)
-  expect frame == old_tracker.track(input)
+  frame = tracker.track(input, aims)
+  expect frame == old_tracker.track(input, aims)
   expect frame.mark() == :measured
 }
 
 test "a frame has the mark of its worse sensor" {
   input = perfect_input(50ms)
+  aims = Aims { position: 50ms, lens: 50ms }
   (lens_count, expected) = each((0, camera.Mark.missing), (3, :held), (7, :measured))
   var tracker = Tracker()
-  frame = tracker.track(FrameInput { ..input, lenses: input.lenses[..lens_count] })
+  frame = tracker.track(FrameInput { ..input, lenses: input.lenses[..lens_count] }, aims)
   expect frame.mark_of(:position) == :measured
   expect frame.mark_of(:lens) == expected and frame.mark() == expected
 }
