@@ -1,7 +1,7 @@
 // Trims for generated takes. Their times are coarse, so two often tie, or fall on an exposure.
 import ./camera { Sensor }
-import ./mishaps { Tenths }
-import ./takes { Trim }
+import ./mishaps { SmallTake, Tenths }
+import ./takes { Take, Trim }
 
 // Most trims of up to a second are more than a take's delay, and leave nothing to measure.
 pub type FineMillis = Int where 0 <= it <= 60
@@ -15,6 +15,15 @@ pub fn Dial.trim(self) -> Trim {
   }
 
   Trim { sensor: @sensor, start: 100ms * @tenths, amount }
+}
+
+pub fn trimmed(plan: Take, turns: [Dial]) -> Take {
+  Take { ..plan, trims: turns.map(dial => dial.trim()) }
+}
+
+// Trims leave fewer frames measured, so a test tries each take without them too.
+pub fn without_and_with(small: SmallTake, turns: [Dial]) -> List<Take> {
+  [small.plan(), trimmed(small.plan(), turns)]
 }
 
 // A plain model of README.md's rules for an aim.

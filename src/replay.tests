@@ -1,5 +1,6 @@
 // These tests judge the replacement by what really happened on the stage.
 import ./camera { Lens, Outcome, Pairing, Pose, Reading, Weight }
+import ./dials { Dial }
 import ./legacy { Legacy }
 import ./logs { Event }
 import ./mishaps { Mishap, SmallTake }
@@ -8,10 +9,11 @@ import ./takes { SensorSetup }
 test "no take makes it go back in time, or blend across a reset" (
   any_take: Take,
   mishaps: List<Mishap>,
+  turns: List<Dial>,
 ) {
   set_time_limit(120s)
   plan = Take { ..any_take, length: 3s, incidents: mishaps.map(mishap => mishap.incident()) }
-  replay = Replay(plan)
+  replay = Replay(each(plan, dials.trimmed(plan, turns)))
   for sensor in Sensor.all {
     expect replay.frames.filter_map(frame => replay.true_time(frame, :stet, sensor)).is_sorted()
 
@@ -137,9 +139,12 @@ fn expect_made_from<V: Equal + Copy + Shown>(
       }
 }
 
-test "on any take, both blend readings that have arrived, and in the same way" (small: SmallTake) {
+test "on any take, both blend readings that have arrived, and in the same way" (
+  small: SmallTake,
+  turns: List<Dial>,
+) {
   set_time_limit(120s)
-  replay = Replay(small.plan())
+  replay = Replay(each(dials.without_and_with(small, turns)))
   var second_stage = Stage(replay.plan)
   var positions = List<Reading<Pose>>(), lenses = List<Reading<Lens>>()
   for frame in replay.frames {
@@ -207,27 +212,29 @@ fn expect_accuracy(plan: Take) -> Int {
   replay = Replay(plan)
   var covered = 0
   for sensor in Sensor.all {
-    var second_stage = Stage(plan), arrivals = List<Arrival>()
+    var second_stage = Stage(plan), arrivals = List<Arrival>(), furthest_aim = -plan.exposure(1)
     for frame in replay.frames {
       input = second_stage.next_input(frame.exposure)
       arrivals += new_arrivals(second_stage, input, sensor)
       is_measured = frame.new_result.mark_of(sensor) is :measured
+      aim = dials.plain_aim(plan.trims, sensor, frame.exposure)
+      advance = aim - furthest_aim
+      furthest_aim = max(furthest_aim, aim)
 
-      // The offset is the newest reading's, and the clock may have drifted since the exposure.
+      // The offset is the newest reading's, and the clock may have drifted since the aim.
       slack = plan.delay / 999 + 10us
       if is_measured and frame.new_result.pairing(sensor) is some(pairing) {
-        lag = frame.exposure - replay.source.true_time(sensor, pairing)
+        lag = aim - replay.source.true_time(sensor, pairing)
         expect -slack
           <= lag
           <= most_lag(plan, sensor, arrivals, pairing.first.resets) * 1002 / 1000 + slack
       }
 
-      before = arrivals.last_where(each => each.taken <= frame.exposure) else continue
+      before = arrivals.last_where(each => each.taken <= aim) else continue
       margin = most_lag(plan, sensor, arrivals, before.id.resets) * 1002 / 1000 + slack
 
-      // With more lag than a frame lasts, it may have to wait so as not to go back.
-      if margin + slack < plan.exposure(1)
-          and is_covered(arrivals, frame.exposure - margin, frame.exposure + slack) {
+      // With more lag than the aim has advanced, it may have to wait so as not to go back.
+      if margin + slack < advance and is_covered(arrivals, aim - margin, aim + slack) {
         expect is_measured
         covered += 1
       }
@@ -239,9 +246,10 @@ fn expect_accuracy(plan: Take) -> Int {
 
 test "at any drift, delay, jitter and loss, it's accurate, and measures what it can" (
   small: SmallTake,
+  turns: List<Dial>,
 ) {
   set_time_limit(120s)
-  _ = expect_accuracy(small.plan())
+  _ = expect_accuracy(each(dials.without_and_with(small, turns)))
 }
 
 // Generated losses and jitter are mostly too heavy to leave much to measure.
@@ -252,9 +260,10 @@ test "it's the same where the jitter and the loss are light" (
   small: SmallTake,
   jitter: LightJitter,
   loss: LightLoss,
+  turns: List<Dial>,
 ) {
   set_time_limit(120s)
-  plan = small.plan()
+  plan = each(dials.without_and_with(small, turns))
   _ = expect_accuracy(Take {
     ..plan,
     position: SensorSetup { ..plan.position, jitter, loss },
@@ -277,9 +286,12 @@ fn recorded_line<V>(sensor: Sensor, reading: Reading<V>, values: [F64]) -> Text 
   "{sensor.name},{timing},{values.map(value => "{value}").join(",")}\n"
 }
 
-test "a simulated take's readings give the same results as a recording" (small: SmallTake) {
+test "a simulated take's readings give the same results as a recording" (
+  small: SmallTake,
+  turns: List<Dial>,
+) {
   set_time_limit(120s)
-  plan = small.plan()
+  plan = each(dials.without_and_with(small, turns))
   var stage = Stage(plan), text = ""
 
   // This runs on past the take's end, as a real log would.
@@ -293,7 +305,7 @@ test "a simulated take's readings give the same results as a recording" (small: 
     text.add(recorded_line(:position, reading, [x, y, z, pan, tilt, roll]))
   }
 
-  timing = Take { length: plan.length, fps: plan.fps, delay: plan.delay }
+  timing = Take { length: plan.length, fps: plan.fps, delay: plan.delay, trims: plan.trims }
   expect Replay(timing, logs.parse(text)).frames.map(uncounted)
     == Replay(plan).frames.map(uncounted)
 }
@@ -317,9 +329,11 @@ test "no frame depends on a reading that arrives after it's drawn" (
   delay: takes.Delay,
   position_events: List<Event>,
   lens_events: List<Event>,
+  turns: List<Dial>,
 ) {
   set_time_limit(120s)
-  plan = Take { length: 1s, fps: 25, delay }
+  untrimmed = Take { length: 1s, fps: 25, delay }
+  plan = each(untrimmed, dials.trimmed(untrimmed, turns))
   lines = logs.lines_of(:position, position_events) + logs.lines_of(:lens, lens_events)
   for number, frame in Replay(plan, logs.recording_of(lines)).frames {
     arrived = lines.filter(line => 1us * line.arrival <= frame.exposure + delay)
@@ -331,11 +345,13 @@ test "no recording makes it go back, or blend across a reset or a dropout" (
   delay: takes.Delay,
   sensor: Sensor,
   events: List<Event>,
+  turns: List<Dial>,
 ) {
   set_time_limit(120s)
   lines = logs.lines_of(sensor, events)
   times = logs.plain_times(lines)
-  replay = Replay(Take { length: 3s, fps: 100, delay }, logs.recording_of(lines))
+  plan = Take { length: 3s, fps: 100, delay }
+  replay = Replay(each(plan, dials.trimmed(plan, turns)), logs.recording_of(lines))
   expect replay.frames.filter_map(frame => replay.true_time(frame, :stet, sensor)).is_sorted()
   for frame in replay.frames {
     for version in Version.all {
@@ -351,6 +367,37 @@ test "no recording makes it go back, or blend across a reset or a dropout" (
       expect replay.spans_dropout(sensor, pairing) == has_dropout
       passed = i128((times[second] - times[first]).micros()) * pairing.weight / 1_000_000
       expect replay.true_time(frame, version, sensor) == times[first] + 1us * Int(passed)
+    }
+  }
+}
+
+test "trims of 0s change no frame" (small: SmallTake, turns: List<Dial>) {
+  set_time_limit(120s)
+  zeros = turns.map(dial => Dial { ..dial, amount: :fine(0) })
+  expect Replay(dials.trimmed(small.plan(), zeros)).frames == Replay(small.plan()).frames
+}
+
+test "one more trim changes neither the other sensor's samples nor an earlier frame" (
+  small: SmallTake,
+  above: List<Dial>,
+  added: Dial,
+  below: List<Dial>,
+  events: List<Event>,
+) {
+  set_time_limit(120s)
+  lines = logs.lines_of(:position, events) + logs.lines_of(:lens, events.reversed())
+  recorded = each(none, some(logs.recording_of(lines)))
+  before = Replay(dials.trimmed(small.plan(), above + below), recorded)
+  after = Replay(dials.trimmed(small.plan(), above + [added] + below), recorded)
+  expect after.incidents == before.incidents
+  for number, frame in after.frames {
+    if frame.exposure < added.trim().start { expect frame == before.frames[number] }
+    for version in Version.all {
+      (now, was) = (frame.result_of(version), before.frames[number].result_of(version))
+      match added.sensor {
+        :position => expect now.lens == was.lens
+        :lens => expect now.position == was.position
+      }
     }
   }
 }

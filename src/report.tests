@@ -1,3 +1,4 @@
+import ./dials { Dial }
 import ./mishaps { SmallTake }
 import ./takes
 
@@ -64,15 +65,19 @@ fn plain_result(replay: Replay, exposure: Duration, tracked: camera.FrameResult)
       words.add(" across dropout")
     }
 
-    words.add(" {signed_ms(replay.source.true_time(sensor, pairing) - exposure)}")
+    aim = dials.plain_aim(replay.plan.trims, sensor, exposure)
+    words.add(" {signed_ms(replay.source.true_time(sensor, pairing) - aim)}")
   }
 
   words
 }
 
-test "on any take, each listed frame and each incident has its own results" (small: SmallTake) {
+test "on any take, each listed frame and each incident has its own results" (
+  small: SmallTake,
+  turns: List<Dial>,
+) {
   set_time_limit(120s)
-  replay = Replay(small.plan())
+  replay = Replay(each(dials.without_and_with(small, turns)))
   printed = text(replay, 20ms, lists_frames: true)
 
   var frame_rows = List<Text>()

@@ -1,4 +1,5 @@
 import ./camera { FrameResult, Lens, ReadingId, Sample }
+import ./dials { Dial }
 import ./mishaps { SmallTake }
 import ./takes
 
@@ -90,7 +91,8 @@ fn plain_score(replay: Replay, version: Version, tolerance: Duration) -> Score {
   for number, tracked in results {
     for sensor in [Sensor.position, :lens] {
       if tracked.mark_of(sensor) is :measured and tracked.pairing(sensor) is some(pairing) {
-        errors.push((replay.source.true_time(sensor, pairing) - replay.plan.exposure(number)).abs())
+        aim = dials.plain_aim(replay.plan.trims, sensor, replay.plan.exposure(number))
+        errors.push((replay.source.true_time(sensor, pairing) - aim).abs())
       }
     }
   }
@@ -121,9 +123,9 @@ fn plain_score(replay: Replay, version: Version, tolerance: Duration) -> Score {
   }
 }
 
-test "on any take, the totals agree with a plain count" (small: SmallTake) {
+test "on any take, the totals agree with a plain count" (small: SmallTake, turns: List<Dial>) {
   set_time_limit(120s)
-  replay = Replay(small.plan())
+  replay = Replay(each(dials.without_and_with(small, turns)))
   for version in Version.all {
     expect Score(replay, version, 20ms) == plain_score(replay, version, 20ms)
   }
@@ -136,4 +138,17 @@ test "the old tracker's step back is counted for either sensor" {
   description = "delay 1s\n{sensor} rate 2000\n{sensor} dropout at 2s for 1s"
   expect score(description, :rust).backward == 1
   expect score(description, :stet).backward == 0
+}
+
+test "when a trim is lowered, the old tracker steps back and the new one waits" {
+  // The aim goes from 1.06s back to 1s, and then on to 1.04s and 1.08s.
+  sensor = each("position", "lens")
+  description = "fps 25\ndelay 200ms\n{sensor} trim 100ms\n{sensor} trim at 1s to 0s"
+  expect score(description, :rust) is Score { backward: 1, held: 0, in_sync: 250, .. }
+  expect score(description, :stet) is Score { backward: 0, held: 2, in_sync: 248, .. }
+}
+
+test "both measure again as soon as a trim that was far too large is taken off" {
+  description = "fps 25\ndelay 200ms\nlens trim at 1s to 1s\nlens trim at 2s to 0s"
+  expect score(description, each(Version.all)) is Score { missing: 25, held: 0, in_sync: 225, .. }
 }

@@ -1,4 +1,5 @@
 import ./camera { Pairing }
+import ./dials { Dial }
 import ./mishaps { Mishap, SmallTake }
 import ./takes { SensorSetup, Take }
 
@@ -64,16 +65,17 @@ fn plain_in_sync(
     tracked = if version is :rust { frame.old_result } else { frame.new_result }
     pairing = tracked.pairing(sensor) else return false
     steps = Int(pairing.second.number) - pairing.first.number
+    aim = dials.plain_aim(replay.plan.trims, sensor, frame.exposure)
     tracked.mark_of(sensor) is :measured
       and pairing.first.resets == pairing.second.resets
       and (steps == 1 or (steps <= 3 and 4 * steps <= replay.plan.setup(sensor).rate))
-      and -tolerance <= replay.source.true_time(sensor, pairing) - frame.exposure <= tolerance
+      and -tolerance <= replay.source.true_time(sensor, pairing) - aim <= tolerance
   })
 }
 
-test "recovery times agree with a plain search" (small: SmallTake) {
+test "recovery times agree with a plain search" (small: SmallTake, turns: List<Dial>) {
   set_time_limit(120s)
-  replay = Replay(small.plan())
+  replay = Replay(each(dials.without_and_with(small, turns)))
   for tolerance in [0s, 2ms, 50ms, 2s] {
     for version in Version.all {
       by_sensor = Sensor.all.map(sensor => plain_in_sync(replay, version, sensor, tolerance))
