@@ -59,6 +59,14 @@ awk '$1 ~ /^[0-9]+$/ { print $1 }' out | cmp - differing
 expect_exit 0 "$PROGRAM" --summary day.take
 grep -qE '^in sync .* 86400$' out
 
+# Each of its frames gets a trim of its own, last first. Every other one is far too large.
+awk 'BEGIN {
+  for (n = 86399; n >= 0; n--) printf "lens trim at %ds to %dms\n", n, n % 2 ? 1000 : 10
+}' >> day.take
+expect_exit 0 timeout 60 "$PROGRAM" --summary day.take
+grep -qE '^missing +43200 +43200$' out
+grep -qE '^in sync .* 43200$' out
+
 # This is README.md's recording.
 recordings=$(dirname "$0")/../recordings
 expect_exit 0 "$PROGRAM" "$recordings/reset.take" --readings "$recordings/reset.csv" --summary
