@@ -41,7 +41,7 @@ moved backward                0      0
 worst measured error      0.0ms  0.0ms
 ```
 
-`503+504` gives the numbers of the two readings that were blended. The error is how far the moment that they really show is from the frame's exposure. A *measured* sample is blended from readings on both sides of the frame, a *held* one repeats an earlier reading, and a *missing* one has no value. A frame has the mark of its worse sensor. A blend across readings that the old tracker threw away counts as one across a dropout, as frame 16's does here.
+`503+504` gives the numbers of the two readings that were blended. The error is how far the moment that they really show is from the frame's *aim*, which is its exposure plus any [trim](#trimming-out-a-fixed-delay). A *measured* sample is blended from readings on both sides of the aim, a *held* one repeats an earlier reading, and a *missing* one has no value. A frame has the mark of its worse sensor. A blend across readings that the old tracker threw away counts as one across a dropout, as frame 16's does here.
 
     tmp/main takes/bad_day.take --summary           # leaves out the list of frames
     tmp/main takes/drift.take --tolerance 1ms       # is stricter than the usual 2ms
@@ -52,7 +52,7 @@ The CSV is in seconds, millimeters and degrees, and an infinite focus is `inf`. 
 
 ## Describing a take
 
-Each line has one setting or incident, and `#` begins a comment. Any line that begins with `lens` can begin with `position` instead.
+Each line has one setting, incident or trim, and `#` begins a comment. Any line that begins with `lens` can begin with `position` instead.
 
 | Line | Meaning | Default | Range |
 |-|-|-|-|
@@ -68,12 +68,26 @@ Each line has one setting or incident, and `#` begins a comment. Any line that b
 | `lens stall at 5s for 1s` | Readings due in that time arrive together at its end | | |
 | `lens reset at 5s` | Its clock starts again from zero | | |
 | `lens reset at 5s by -80ms` | Its clock jumps | | -24h to 24h |
+| `lens trim 35ms` | It's sampled this long after each exposure | 0s | 0s to 1s |
+| `lens trim at 5s to 20ms` | Its trim changes | | 0s to 1s |
 
 Every frame's results are kept in memory. At the default rates, an hour's take needs about a second and 40 MB, and a day's about 20 seconds and 900 MB, or 2.3 GB if every frame is listed. That grows with the frame rate, so a day at 1000 frames a second would need over 25 GB. A stall also keeps all its readings, which can take 300 MB for each million.
 
+### Trimming out a fixed delay
+
+A real sensor's readings always arrive a little late, and neither tracker can see that. If the positions are 12 ms late, `position trim 12ms` makes both trackers sample them 12 ms after each exposure. That line means `position trim at 0s to 12ms`.
+
+Each trim applies in full from the first frame that's exposed at or after its time, until that sensor's next. Its time has to be before the take's end. The lines may come in any order, and of two for the same sensor and time, the later counts.
+
+- **The report can't tell whether a trim is right.** Errors, and so being in sync, are measured from the aim. Simulated sensors have no fixed delay, so there a trim only puts the backdrop ahead of the camera.
+- **Leave room in `delay`.** A frame is still drawn `delay` after its exposure, so too large a trim leaves it held or missing.
+- **Lowering a trim by more than a frame's length moves the aim back.** The new tracker never goes back, so it holds its last sample until the aim catches up. The old one goes back, and that's counted under "moved backward".
+
+A frame's printed time is still its exposure, and the time to regain sync goes by exposures. Samples' times, hindsight and incidents aren't shifted. A trim isn't an incident, and gets no row.
+
 ## Playing a recording
 
-`--readings FILE` replaces the simulated sensors, and works with every option. The take may then give only `length`, `fps` and `delay`.
+`--readings FILE` replaces the simulated sensors, and works with every option. The take may then give only `length`, `fps`, `delay` and trims.
 
 ```
 $ cat recordings/reset.take
@@ -132,7 +146,7 @@ The whole recording is checked before anything is printed, and is kept in memory
 
 ### Hindsight
 
-Nobody knows a recording's true times, so hindsight replaces them in the report and the CSV. The trackers never see it. **It's an estimate, and is blind to any fixed delay:** if every reading takes 20 ms to arrive, both trackers lag by 20 ms, and no error shows.
+Nobody knows a recording's true times, so hindsight replaces them in the report and the CSV. The trackers never see it. **It's an estimate, and is blind to any fixed delay:** if every reading takes 20 ms to arrive, both trackers lag by 20 ms, and no error shows. A trim of 20ms takes that lag out.
 
 - A reading's time is the least value of `arrival + d + |d|/1000` over its sensor's readings between the same resets, including itself and those after the take's end. `arrival` is the other reading's, and `d` is this stamp minus the other's. Then, working backward, a time that's later than the next reading's is lowered to that.
 - A sample's time lies between its two readings' times, by its weight. All times are rounded down to a microsecond.
@@ -149,7 +163,7 @@ These incidents each get a row of times to regain sync, if they start during the
 ## Limits of the comparison
 
 - **Resets have to be counted.** A small reset looks just like a slow cable. Without a count, only a reset that makes the stamps stand still or go back is noticed, and even a jump forward of hours is blended across. Simulated sensors always count theirs.
-- **The old module is a stand-in,** of a conventional design: a running average of the offset, a filter for outliers and a ring buffer. It ignores the count of resets. Its buffer has 1024 readings, so if more than that are taken during `delay`, it can't measure, and holds a reading from after the frame. Its breaches of the rules are counted, and not prevented.
+- **The old module is a stand-in,** of a conventional design: a running average of the offset, a filter for outliers and a ring buffer. It ignores the count of resets. Its buffer has 1024 readings, so if more than that are taken between a frame's aim and its drawing, it can't measure, and holds a reading from after the frame. Its breaches of the rules are counted, and not prevented.
 - **Short gaps are bridged.** One or two lost readings are blended across, and the frame is called measured, if the gap is at most 250 whole milliseconds. At the default rates it's at most 30 ms. Readings with successive numbers are blended however far apart they are.
 - **A measured frame can lag after a stall.** The new tracker lets the offset rise as fast as the worst drift, so a frame that's served from the burst can lag by up to 2 ms for each second of the stall. `lens stall at 1s for 10.04s` gives one that lags by 7.3 ms, and a 90 s stall can give 180 ms if a dropout hides the burst's newest readings. Such a frame is marked measured, but beyond the tolerance it isn't in sync.
 
@@ -159,17 +173,18 @@ These hold for every take that runs to its end, whether it's simulated or record
 
 **Every frame**
 - It gets exactly one result from each tracker, in order. It's marked measured just when both sensors are, missing just when either is, and otherwise held.
+- Its aim, for each sensor, is its exposure plus the trim that's in force, as defined above. Trims of 0s move no aim, and a trim moves no aim of the other sensor or of a frame exposed before its time. That those samples stay the same too is only tested, and so is reading the trims' lines.
 
 **The new tracker**
 - It never pairs two readings whose counts of clock resets differ, or that have more than two lost readings between them. If any are lost, a measured sample's two stamps are at most 250 whole milliseconds apart. That the simulation counts its resets rightly is only tested.
-- For each sensor, its sample time never moves backward, even across missing frames. That's so both as a place in the sensor's sequence of readings and by the stage's clock, which for a recording means by hindsight. That a simulated reading's value is the camera's at that time is only tested.
+- For each sensor, its sample time never moves backward, even across missing frames or when a trim is lowered. That's so both as a place in the sensor's sequence of readings and by the stage's clock, which for a recording means by hindsight. That a simulated reading's value is the camera's at that time is only tested.
 - A measured value is what the Rust blending returned for the two received readings that the sample names, at the sample's weight. A held one is a received reading as it came, or the last sample again.
-- A measured sample has a reading on each side of the frame, by the tracker's estimate of the clock's offset. How close that estimate is to the truth is only tested.
-- It doesn't give up on a frame that it could serve. Once a clock is locked (NOTES.md), a frame between two readings that may be paired is measured, unless that would go back in time. With no such pair, the earlier reading is held for 250 ms, and after that the frame is missing. If no locked clock has a reading as old as the frame, the last sample is repeated, with no limit on its age, and that's only tested. It drops only readings that a frame has passed, and those of a clock that was reset before it locked.
+- A measured sample has a reading on each side of its aim, by the tracker's estimate of the clock's offset. How close that estimate is to the truth is only tested.
+- It doesn't give up on a frame that it could serve. Once a clock is locked (NOTES.md), a frame whose aim is between two readings that may be paired is measured, unless that would go back in time. With no such pair, the earlier reading is held for 250 ms, and after that the frame is missing. If no locked clock has a reading as old as the aim, the last sample is repeated, with no limit on its age, and that's only tested. Whatever the trim, it drops only readings that a frame's exposure has passed, and those of a clock that was reset before it locked.
 
 **The comparison**
 - Each reading that the simulation sends, or that's read from a recording, goes to exactly one frame, if it arrives before the last is drawn. That's the first frame that's drawn at or after its arrival. Which simulated readings are lost, and how long the rest take, is only tested.
-- For each frame, both trackers are called once with those same readings, and their own results are kept. They're given nothing else but the frame's exposure, so neither sees hindsight or a reading that hasn't arrived. What the Rust does with them is only tested.
+- For each frame, both trackers are called once with those same readings, and their own results are kept. They're given nothing else but the frame's exposure and aims, so neither sees hindsight or a reading that hasn't arrived. What the Rust does with them is only tested.
 - The list has just the frames where a sensor's marks or readings differ, or its two times are further apart than `--tolerance`, each once and in order.
 - Unless `--summary` or `--csv` is given, the printed report has a table with two rows for each of those frames, the first beginning with its number. The other cells are only tested, and so is the way from the command line to the printing.
 
@@ -182,14 +197,15 @@ These hold for every take that runs to its end, whether it's simulated or record
 
 ## What's only tested
 
-- The new tracker's accuracy, against the simulation's true times. Generated takes of a few seconds have up to 300 readings a second, and any drift, delay, jitter, loss and incidents. Two examples cover the lowest and highest rates.
+- The new tracker's accuracy, against the simulation's true times. Generated takes of a few seconds have up to 300 readings a second, and any drift, delay, jitter, loss and incidents, and are tried with and without trims. Two examples cover the lowest and highest rates.
   - A measured sample lags by no more than its clock's newest reading was delayed, give or take drift. In a stall's burst, the limit is the jitter, three readings and the worst drift.
-  - A frame is measured if the readings around it have arrived, their clock has had the chance to lock, and that lag is shorter than a frame.
-  - At the default rates, with up to 2 ms of jitter, it recovers within a reading or two, and holds or misses a frame only near an incident.
+  - A frame is measured if the readings around its aim have arrived, their clock has had the chance to lock, and the aim is beyond every earlier one by more than that lag.
+  - At the default rates, with up to 2 ms of jitter and no trim, it recovers within a reading or two, and holds or misses a frame only near an incident.
 - That the old tracker blends readings that have arrived, with the same blending, on generated takes.
 - The simulation's dropouts, stalls and counts of resets, the report's rows and its totals. These are compared with plain models on generated takes.
 - That a simulated take's readings, played as a recording, give the same marks, readings, weights and values, on generated takes.
 - That a frame is the same when the readings that arrive after it's drawn are cut from the recording. This, the gaps and the incidents are checked on generated recordings, the last two against plain models.
+- That trims of 0s change no frame, on generated takes, and that a trim changes neither the other sensor's samples nor an earlier frame, on generated takes and recordings.
 - The simulation's stamps, jitter and loss, reading a take or a recording, the CSV and the exit codes.
 - All of the Rust code, including the blend's arithmetic.
 
