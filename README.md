@@ -169,31 +169,45 @@ These incidents each get a row of times to regain sync, if they start during the
 
 ## What's proved
 
-These hold for every take that runs to its end, whether it's simulated or recorded.
+These hold for every take that runs to its end, whether it's simulated or recorded. They rest on three things that are only tested:
+- Reading the command line, the take's lines and the recording's fields.
+- The true times that samples are judged by: that a simulated reading shows the camera at its true time, and that a recorded sample is dated from the right sensor's readings.
+- The printing, apart from the one rule about it below.
 
 **Every frame**
-- It gets exactly one result from each tracker, in order. It's marked measured just when both sensors are, missing just when either is, and otherwise held.
-- Its aim, for each sensor, is its exposure plus the trim that's in force, as defined above. Trims of 0s move no aim, and a trim moves no aim of the other sensor or of a frame exposed before its time. That those samples stay the same too is only tested, and so is reading the trims' lines.
+- It gets exactly one result from each tracker, in order. It's measured if both sensors are, missing if either is, and otherwise held.
+- Its aim, for each sensor, is its exposure plus the trim that's in force. So if all of a take's trims are 0s, every aim is the exposure.
+- A trim moves no aim of the other sensor, or of a frame exposed before its time. That those samples stay the same too is only tested.
 
 **The new tracker**
-- It never pairs two readings whose counts of clock resets differ, or that have more than two lost readings between them. If any are lost, a measured sample's two stamps are at most 250 whole milliseconds apart. That the simulation counts its resets rightly is only tested.
-- For each sensor, its sample time never moves backward, even across missing frames or when a trim is lowered. That's so both as a place in the sensor's sequence of readings and by the stage's clock, which for a recording means by hindsight. That a simulated reading's value is the camera's at that time is only tested.
-- A measured value is what the Rust blending returned for the two received readings that the sample names, at the sample's weight. A held one is a received reading as it came, or the last sample again.
-- A measured sample has a reading on each side of its aim, by the tracker's estimate of the clock's offset. How close that estimate is to the truth is only tested.
-- It doesn't give up on a frame that it could serve. Once a clock is locked (NOTES.md), a frame whose aim is between two readings that may be paired is measured, unless that would go back in time. With no such pair, the earlier reading is held for 250 ms, and after that the frame is missing. If no locked clock has a reading as old as the aim, the last sample is repeated, with no limit on its age, and that's only tested. Whatever the trim, it drops only readings that a frame's exposure has passed, and those of a clock that was reset before it locked.
+- It never blends two readings whose counts of clock resets differ. That the simulation counts its resets rightly is only tested.
+- It never blends across more than two lost readings. If any are lost, a measured sample's two stamps are less than 251 ms apart.
+- A sensor's sample time never moves backward, even across missing frames or when a trim is lowered. That holds both by the readings' numbers and by their true times, or by hindsight for a recording.
+- A measured value is the Rust blend of the two received readings that the sample names, at the sample's weight. A held one is a received reading as it came, or the last sample again.
+
+**How the new tracker chooses**
+
+These rules go by its own estimate of when each reading was taken. They use only a clock that's *locked*, which means that two neighboring readings have arrived at about the pace that they were taken. **It isn't proved that a clock ever locks, or that the estimate is close.** So the proofs allow a sensor to be missing though all its readings arrive, or to be measured though it's seconds late. REVIEWS.md has a recording of each.
+- A measured sample has a reading on each side of its aim.
+- If the readings on each side of the aim have arrived and may be blended, the sample is measured. Otherwise the reading before the aim is held until it's 250 ms old, and then the sample is missing.
+- If a sample would go back in time, the last one is held instead.
+- Whatever the trim, it drops only readings that a frame's exposure has passed, and those of a clock that was reset before it locked.
+
+One case is only tested: if no locked clock has a reading as old as the aim, the last sample is held, however old it is.
 
 **The comparison**
-- Each reading that the simulation sends, or that's read from a recording, goes to exactly one frame, if it arrives before the last is drawn. That's the first frame that's drawn at or after its arrival. Which simulated readings are lost, and how long the rest take, is only tested.
+- Each reading goes to just one frame, the first that's drawn at or after its arrival, if there is one. Which simulated readings are lost, and how long the rest take, is only tested.
 - For each frame, both trackers are called once with those same readings, and their own results are kept. They're given nothing else but the frame's exposure and aims, so neither sees hindsight or a reading that hasn't arrived. What the Rust does with them is only tested.
-- The list has just the frames where a sensor's marks or readings differ, or its two times are further apart than `--tolerance`, each once and in order.
-- Unless `--summary` or `--csv` is given, the printed report has a table with two rows for each of those frames, the first beginning with its number. The other cells are only tested, and so is the way from the command line to the printing.
+- The list has just the frames where the trackers give a sensor different marks or readings, or times that are further apart than `--tolerance`. Each is listed once, in order.
+- Unless `--summary` or `--csv` is given, the printed report has two rows for each of those frames, the first beginning with its number.
 
 **A recording**
-- Once a line's fields are read, its reading is refused just if its NUMBER, RESETS or ARRIVAL is out of order, and is otherwise kept. Its count of resets differs from the previous reading's just if RESETS rises or STAMP doesn't. Splitting the file into lines and reading the fields are only tested.
-- Each reading's time by hindsight is just the one that's defined above, and so is each sample's, from its sensor's readings. Choosing that sensor, the gaps for the rule on dropouts, and finding the incidents are only tested.
+- A well-formed reading is refused if its NUMBER, RESETS or ARRIVAL is out of order, and is otherwise kept.
+- A reset is counted wherever RESETS rises or STAMP doesn't, and nowhere else.
+- Each reading's time, and each sample's, is the one that [Hindsight](#hindsight) defines. Finding the incidents, and the gaps that the report judges dropouts by, are only tested.
 
 **The time to regain sync**
-- For each incident and tracker, it's the wait from the incident's end to the first of five frames in a row on which that sensor is in sync (NOTES.md). There's no time just if the take has no such five. The simulation's true times, which this is judged by, are only tested, and so is the printing.
+- For each incident and tracker, it's the wait from the incident's end to the first of five frames in a row on which that sensor is in sync (NOTES.md). If no such five follow, it's "never". Working out when an incident ends is only tested.
 
 ## What's only tested
 
