@@ -55,3 +55,28 @@ README.md or NOTES.md names all but the last of these, so they aren't counted as
 - **A long stall leaves measured frames late, even with no reset.** I saw 7.3ms after 10s, and 100.1ms after 90s.
 - **The old tracker's buffer can decide the comparison.** With `delay 1s` and `position rate 2000`, it measures none of 240 frames.
 - **A recording that's cut inside its last field plays without warning.** Cutting recordings/reset.csv after `lens,3,1,7.42,0.25,50,12` pulls the measured focus toward 12 mm, where the reading was 12000.
+
+## 2027-01-08, a second review, at 59daf99
+
+No new bug. The two above are still open, and their commands still show them.
+
+Tried through the built command, looking where the first review didn't:
+- 3,000 random recordings with NUMBER, RESETS, stamps, arrivals and values at the ends of their ranges. None panicked. All matched a separate model of the old tracker's choices, the CSV's times and blended values, and the report's counts of marks, sync and broken rules.
+- 8,000 simulated takes with overlapping incidents, from 2 to 10,000 readings a second, and up to 300 ms of jitter and 80% loss. The new tracker's measured error never exceeded the jitter, plus 1 ms, plus 2 ms for each second of stall.
+- Both sensors stalled for a day (17 s), a day's recording that ends with the take (19 s), and an hour at 10,000 readings a second (31 s).
+- Odd spellings of times and numbers, odd characters in comments, UTF-16, gzip, a tail of zero bytes, the two files swapped, and closed input or output.
+- Running it through a link, without tmp/main.foreign, on one core, eight at once, and paused while its take was overwritten.
+
+### More for the owner to decide
+
+These follow from the tickets' rules, or an owner could have wanted them, so they aren't counted as bugs. Each could hurt a user.
+
+- **A count of resets that's one reading off erases earlier incidents.** A lens drops out at 10s, and its clock is set an hour ahead at 30s. If RESETS rises one reading after the jump, the dropout gets no row. If it rises one before, neither gets a row. Either way, only half of the minute's frames are in sync. A single stamp of 0 erases the earlier rows too. README.md says that hindsight dates those readings too early, but not that their incidents vanish.
+- **A sensor that dies gets no row.** A recorded lens that stops at 5s of 20s leaves 353 frames missing, and no incident is listed. Nor is a dropout from 0s to 5s, since the reading before it is from before zero. A simulated dropout always gets a row.
+- **A trim hides the time to regain sync.** With `delay 500ms` and `lens reset at 5s`, the old tracker takes 333.3ms and the new one 41.7ms. Add `lens trim 400ms` and both take 0.0ms, though the old one still has seven frames out of sync.
+- **A sensor that's stamped with timecode is never used.** With 100 readings a second, and stamps that advance 25 times a second, each repeated stamp is a reset. In 20s the report lists 1,500, and the new tracker misses all 480 frames. The old one measures them all, to within 15.3ms.
+- **A reading taken exactly at the exposure isn't enough to be measured.** Sensors that are read once at each exposure, with no delay, have all 240 frames of the default take held and none in sync, in both trackers. Each frame shows just the right reading, but the next hasn't arrived.
+- **At the edge of the allowed drift, hindsight can pick the wrong winner.** An hour with `lens drift -1000` has all 86,400 frames in sync, and the new tracker is the closer. A recording of a clock that slow has 55,410 for the old and 47,135 for the new. At 1020 parts per million fast, ten minutes leave both under a fifth.
+- **A second `--readings` replaces the first without a word.** `--readings position.csv --readings lens.csv` exits with 0, and every frame is missing.
+- **A long log before the take needs more memory than README.md says.** It gives 3 GB for a day's recording. I saw 2.4 GB with a 10s take at the log's start, and 6.4 GB with it at the end.
+- **The largest take stops with an exit code that README.md doesn't list.** `length 24h` with `fps 1000` runs out of memory on 24 GB, as README.md warns, and exits with 102 and a stack trace.
