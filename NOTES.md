@@ -1,7 +1,7 @@
 # Notes
 
 ## Open questions
-- **Should lowering a trim take the backdrop back?** The ticket says that a trim applies in full at once, so lowering one by more than a frame's length moves the aim back, and rule 3 forbids following it. Here rule 3 wins: the new tracker repeats its last sample, marked as held, until the aim catches up, which can take a second. The old tracker goes back, and that's counted.
+None.
 
 ## Rules that must always hold
 These hold for simulated takes and for recordings.
