@@ -541,3 +541,31 @@ test "a bad trim is refused by its line" with scenarios {
     expect run_command("", input) == CommandResult { exit_code: 1, stderr: "camtrack: {problem}\n" }
   })
 }
+
+test "a second recording is refused, however it's written" with scenarios {
+  command = each(
+    "--readings position.csv --readings lens.csv",
+    "--readings=position.csv --csv --readings=lens.csv",
+    "--readings lens.csv --readings lens.csv",
+    "--readings missing.csv --readings position.csv --summary --readings lens.csv",
+  )
+  positions = steady("position", 0, 4, stamp: 99_950, arrival: -50)
+  lenses = steady("lens", 0, 4, stamp: 99_950, arrival: -50)
+  scenarios.run(
+    main,
+    autostart: false,
+    files: [("position.csv", positions), ("lens.csv", lenses)],
+    () => {
+      refused = run_command(command, input: "length 80ms\nfps 25\n")
+      expect refused.exit_code == 2 and refused.stdout == ""
+      expect refused.stderr.starts_with("camtrack: --readings can be given only once")
+    },
+  )
+}
+
+test "of two tolerances, the later one counts" with scenarios {
+  with_tool(() => {
+    expect run_command("short.take --tolerance 1h --tolerance 2ms")
+      == CommandResult { stdout: short_report }
+  })
+}
