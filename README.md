@@ -87,7 +87,7 @@ A frame's printed time is still its exposure, and the time to regain sync goes b
 
 ## Playing a recording
 
-`--readings FILE` replaces the simulated sensors, and works with every option. The take may then give only `length`, `fps`, `delay` and trims.
+`--readings FILE` replaces the simulated sensors, and works with every option. The take may then give only `length`, `fps`, `delay` and trims. A second `--readings` is refused, so if each sensor has its own log, join them first, as in `awk 1 position.csv lens.csv > stage.csv`. Unlike `cat`, that works even if a log's last line has no ending.
 
 ```
 $ cat recordings/reset.take

@@ -24,6 +24,19 @@ type Tolerance = Duration where it >= 0s, "can't be negative"
 
 Options is cli.Cli { file as "TAKE", readings as "--readings FILE" }
 
+fn read_options() -> Options {
+  options = cli.read<Options>("camtrack")
+
+  // std/cli keeps only an option's last value. It can refuse repeats, but only of every option.
+  args = Env.args()
+  leading = args[..args.find_where(arg => arg == "--") else args.size]
+  if leading.count(arg => arg.cut('=').0 == "--readings") > 1 {
+    fail cli.invalid("camtrack", "--readings can be given only once, so join the logs in one file")
+  }
+
+  options
+}
+
 fn read_take(file: cli.File?, is_recorded: Bool) -> Take {
   input = io.reader_or_stdin(file?.path())
 
@@ -60,7 +73,7 @@ fn print(replay: Replay, options: Options) {
 }
 
 fn main() -> u8 {
-  options = cli.read<Options>("camtrack") catch e { return cli.report(e) }
+  options = read_options() catch e { return cli.report(e) }
   is_recorded = options.readings is not none
   (plan, recorded) = (
     read_take(options.file, is_recorded),
