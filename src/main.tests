@@ -569,3 +569,27 @@ test "of two tolerances, the later one counts" with scenarios {
       == CommandResult { stdout: short_report }
   })
 }
+
+test "a trim doesn't hide the time to regain sync" with scenarios {
+  input = "delay 500ms\nlens reset at 5s\nlens trim 400ms\n"
+  stdout = """
+    Frames that differ: 7 of 240
+
+    Time to regain sync, to within 2ms      old     new
+    lens reset at 5s                    316.7ms  25.0ms
+
+    Frames                      old    new
+    measured                    235    240
+    held                          5      0
+    missing                       0      0
+    in sync                     233    240
+    blended across a reset        2      0
+    blended across a dropout      2      0
+    moved backward                0      0
+    worst measured error      0.0ms  0.0ms
+
+    """
+  with_tool(() => {
+    expect run_command("--summary", input) == CommandResult { stdout }
+  })
+}
