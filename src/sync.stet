@@ -1,6 +1,7 @@
 // Measures how well a tracker stays synchronized, by the simulation's true times or by hindsight.
 import ./camera { Sensor }
 import ./replay { Frame, Replay, Version }
+import ./takes
 
 // One good frame may be luck, so it takes this many in a row to have regained synchronization.
 const frames_to_settle = 5
@@ -48,24 +49,23 @@ spec fn is_unbroken(replay: Replay, sensor: Sensor, pairing: camera.Pairing) -> 
 pub fn recovery_times(replay: Replay, version: Version, tolerance: Duration) -> List<Duration?> {
   claim result.size == replay.incidents.size
 
-  // A time is never given for a recovery that didn't happen.
+  // A time is never given for a recovery that didn't happen, and no earlier frame is passed over.
   claim every index, incident in replay.incidents {
     if result[index] is some(time) {
       any number, frame in replay.frames {
-        frame.exposure >= incident.end()
-          and frame.exposure - incident.end() == time
-          and stays_in_sync(replay, number, version, incident.sensor, tolerance)
+        recovers_at(replay, number, version, incident, tolerance)
+          and frame.aims.of(incident.sensor) - incident.end() == time
+          and every earlier in 0..number {
+            not recovers_at(replay, earlier, version, incident, tolerance)
+          }
       }
     }
   }
 
-  // Nor is an earlier recovery passed over.
+  // It's "never" only if no frame recovers.
   claim every index, incident in replay.incidents {
-    every number, frame in replay.frames {
-      if frame.exposure >= incident.end()
-          and stays_in_sync(replay, number, version, incident.sensor, tolerance) {
-        result[index] is some(time) and time <= frame.exposure - incident.end()
-      }
+    every number in 0..replay.frames.size {
+      if recovers_at(replay, number, version, incident, tolerance) { result[index] is not none }
     }
   }
 
@@ -109,6 +109,18 @@ fn settled_times(
 
   in_sync = replay.frames.map(frame => is_in_sync(replay, frame, version, sensor, tolerance))
   settled_frames(in_sync).map(number => replay.frames[number].exposure)
+}
+
+// The frame's aim isn't before the incident's end, and it begins five in a row in sync.
+spec fn recovers_at(
+  replay: Replay,
+  number: Size,
+  version: Version,
+  incident: takes.Incident,
+  tolerance: Duration,
+) -> Bool {
+  stays_in_sync(replay, number, version, incident.sensor, tolerance)
+    and replay.frames[number].aims.of(incident.sensor) >= incident.end()
 }
 
 // The sensor is in sync on this frame and on the next four.

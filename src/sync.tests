@@ -48,6 +48,12 @@ test "jitter can keep the old tracker from ever being in sync" {
   expect recovery(description, :stet) == [10ms]
 }
 
+test "the earliest frame counts, even if a lowered trim gives a later one an earlier aim" {
+  // The old tracker follows the aim back, and is in sync from the dropout's end.
+  trims = "lens trim at 1.5s to 800ms\nlens trim at 1.6s to 0s"
+  expect recovery("delay 1s\nlens dropout at 1s for 1s\n{trims}", each(Version.all)) == [300ms]
+}
+
 test "a lucky last frame isn't a recovery" {
   // At this rate, the next reading arrives in time for fewer than half of the frames.
   plan = takes.parse("seed 3\nlength {each(10s, 60s)}\nlens rate 10\nlens reset at 1s")
@@ -83,9 +89,8 @@ test "recovery times agree with a plain search" (small: SmallTake, turns: List<D
         in_sync = by_sensor[Int(incident.sensor)]
         for number, frame in replay.frames {
           is_settled = every at in number..number + 5 { in_sync.get(at) == true }
-          if frame.exposure >= incident.end() and is_settled {
-            return some(frame.exposure - incident.end())
-          }
+          aim = dials.plain_aim(replay.plan.trims, incident.sensor, frame.exposure)
+          if aim >= incident.end() and is_settled { return some(aim - incident.end()) }
         }
 
         none
