@@ -20,7 +20,7 @@ These hold for simulated takes and for recordings.
 ## Other rules
 - A frame differs if either sensor has a different mark or different readings, or if the two blends show moments further apart than the tolerance.
 - A sensor is in sync on a frame if it's measured, its true time is within the tolerance of its aim, and it's not blended across a reset or a dropout. For a recording, hindsight stands in for the true time.
-- The time to regain sync runs from an incident's end to the exposure of the first of five frames in a row on which that sensor is in sync. A later incident can lengthen it. "Never" means that the take ended before there were five, as it always does after an incident in the last four frames.
+- The time to regain sync runs from an incident's end to that sensor's aim in the earliest frame that aims at or after that end, and that begins five in a row on which the sensor is in sync. A later incident or a raised trim can lengthen it. "Never" means that there's no such frame, as after an incident that only the last four frames aim beyond.
 - The new tracker doesn't use a clock, at the start or after a reset, until two neighboring readings have arrived at about the pace that they were taken.
 - If a corrected offset or a lowered trim would take the new tracker's sample back in time, it repeats its last sample, marked as held. A frame whose aim is over 250 ms into a dropout is still missing.
 - A trim that was too large costs the new tracker no readings. Once it's lowered, frames are measured as soon as that wouldn't go back in time.

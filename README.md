@@ -83,7 +83,7 @@ Each trim applies in full from the first frame that's exposed at or after its ti
 - **Leave room in `delay`.** A frame is still drawn `delay` after its exposure, so too large a trim leaves it held or missing.
 - **Lowering a trim by more than a frame's length moves the aim back.** The new tracker never goes back, so it holds its last sample until the aim catches up. The old one goes back, and that's counted under "moved backward".
 
-A frame's printed time is still its exposure, and the time to regain sync goes by exposures. Samples' times, hindsight and incidents aren't shifted. A trim isn't an incident, and gets no row.
+A frame's printed time is still its exposure, but the time to regain sync goes by aims. Samples' times, hindsight and incidents aren't shifted. A trim isn't an incident, and gets no row.
 
 ## Playing a recording
 
@@ -207,7 +207,7 @@ One case is only tested: if no locked clock has a reading as old as the aim, the
 - Each reading's time, and each sample's, is the one that [Hindsight](#hindsight) defines. Finding the incidents, and the gaps that the report judges dropouts by, are only tested.
 
 **The time to regain sync**
-- For each incident and tracker, it's the wait from the incident's end to the first of five frames in a row on which that sensor is in sync (NOTES.md). If no such five follow, it's "never". Working out when an incident ends is only tested.
+- For each incident and tracker, it runs from the incident's end to that sensor's aim in the earliest frame that aims at or after that end, and that begins five in a row on which the sensor is in sync (NOTES.md). With no such frame, it's "never". Working out when an incident ends is only tested.
 
 ## What's only tested
 

@@ -460,7 +460,8 @@ test "errors and sync are measured from the aim" with scenarios {
   expect_played("", plan, late_readings, CommandResult { stdout })
 }
 
-test "a trim gets no row, and frames and recoveries still go by exposures" with scenarios {
+test "a trim gets no row, frames are listed by exposures, and recoveries go by aims"
+    with scenarios {
   input = """
     length 1.5s
     fps 25
@@ -491,7 +492,7 @@ test "a trim gets no row, and frames and recoveries still go by exposures" with 
                    new  measured  689+690   +0.0ms  278+279                 +0.0ms
 
     Time to regain sync, to within 2ms      old     new
-    lens reset at 500ms                 300.0ms  20.0ms
+    lens reset at 500ms                 330.0ms  10.0ms
 
     Frames                      old    new
     measured                     32     38

@@ -69,7 +69,7 @@ pub fn recovery_times(replay: Replay, version: Version, tolerance: Duration) -> 
     }
   }
 
-  settled_by_sensor = Sensor.all.map(sensor => settled_times(replay, version, sensor, tolerance))
+  settled_by_sensor = Sensor.all.map(sensor => settled_aims(replay, version, sensor, tolerance))
   replay.incidents.map(
     incident => wait_for_next(settled_by_sensor[Int(incident.sensor)], incident.end())
   )
@@ -79,18 +79,21 @@ pub fn recovery_times(replay: Replay, version: Version, tolerance: Duration) -> 
 fn wait_for_next(times: [Duration], from: Duration) -> Duration? {
   proved require times.is_sorted()
   claim if result is some(wait) {
-    any time in times { time >= from and wait == time - from }
+    any at, time in times {
+      time >= from and wait == time - from and (at == 0 or times[at - 1] < from)
+    }
   }
 
   claim every time in times {
-    if time >= from { result is some(wait) and wait <= time - from }
+    if time >= from { result is not none }
   }
 
   times.get(times.partition_point(time => time < from)).map(time => time - from)
 }
 
-// Returns the exposures from which one sensor stays in sync.
-fn settled_times(
+// Returns the aims of the frames from which one sensor stays in sync. It leaves out a frame whose
+// aim a lowered trim has put behind one of those, since the earlier frame always counts first.
+fn settled_aims(
   replay: Replay,
   version: Version,
   sensor: Sensor,
@@ -98,17 +101,58 @@ fn settled_times(
 ) -> List<Duration> {
   claim result.is_sorted()
   claim every number, frame in replay.frames {
-    if stays_in_sync(replay, number, version, sensor, tolerance) { result.has(frame.exposure) }
+    if stays_in_sync(replay, number, version, sensor, tolerance) {
+      any aim in result { aim >= frame.aims.of(sensor) }
+    }
   }
 
-  claim every time in result {
+  claim every at, aim in result {
     any number, frame in replay.frames {
-      frame.exposure == time and stays_in_sync(replay, number, version, sensor, tolerance)
+      frame.aims.of(sensor) == aim
+        and stays_in_sync(replay, number, version, sensor, tolerance)
+        and every earlier in 0..number {
+          if stays_in_sync(replay, earlier, version, sensor, tolerance) {
+            at > 0 and replay.frames[earlier].aims.of(sensor) <= result[at - 1]
+          }
+        }
     }
   }
 
   in_sync = replay.frames.map(frame => is_in_sync(replay, frame, version, sensor, tolerance))
-  settled_frames(in_sync).map(number => replay.frames[number].exposure)
+  settled = settled_frames(in_sync)
+  aims = replay.frames.map(frame => frame.aims.of(sensor))
+  prove every number in settled {
+    stays_in_sync(replay, number, version, sensor, tolerance)
+      and aims[number] == replay.frames[number].aims.of(sensor)
+  }
+
+  prove every number in 0..replay.frames.size {
+    if stays_in_sync(replay, number, version, sensor, tolerance) { settled.has(number) }
+  }
+
+  new_highs(aims, settled)
+}
+
+// Of the aims that have these numbers, returns each that's later than all those before it.
+fn new_highs(aims: [Duration], numbers: [Size]) -> List<Duration> {
+  proved require numbers.is_sorted() and every number in numbers { number < aims.size }
+  claim result.is_sorted()
+  claim every number in numbers { result.last() is some(highest) and aims[number] <= highest }
+  claim every at, high in result {
+    any number in numbers {
+      aims[number] == high and every earlier in numbers {
+        if earlier < number { at > 0 and aims[earlier] <= result[at - 1] }
+      }
+    }
+  }
+
+  var highs = List<Duration>()
+  for number in numbers {
+    if highs.last() is some(highest) and aims[number] <= highest { continue }
+    highs.push(aims[number])
+  }
+
+  highs
 }
 
 // The frame's aim isn't before the incident's end, and it begins five in a row in sync.
