@@ -594,3 +594,51 @@ test "a trim doesn't hide the time to regain sync" with scenarios {
     expect run_command("--summary", input) == CommandResult { stdout }
   })
 }
+
+test "a sensor that dies has a row, and so has a dropout that began before zero" with scenarios {
+  readings = steady("position", 0, 2, stamp: 99_870, arrival: -130)
+    + steady("position", 8, 30, stamp: 100_190, arrival: 190)
+    + steady("lens", 0, 14, stamp: 99_940, arrival: -60)
+  stdout = """
+    Frames that differ: 7 of 25
+
+    Time to regain sync, to within 2ms     old     new
+    position dropout at 0s for 190ms    10.0ms  10.0ms
+    lens dropout at 500ms for 500ms      never   never
+
+    Frames                      old    new
+    measured                      9      8
+    held                         16     11
+    missing                       0      6
+    in sync                       8      8
+    blended across a reset        0      0
+    blended across a dropout      1      0
+    moved backward                0      0
+    worst measured error      0.0ms  0.0ms
+
+    """
+  expect_played("--summary", "length 1s\nfps 25\ndelay 40ms\n", readings, CommandResult { stdout })
+}
+
+test "a sensor that starts late has a row, and so has one with no readings" with scenarios {
+  readings = steady("position", 0, 12, stamp: 100_270, arrival: 270)
+  stdout = """
+    Frames that differ: 1 of 25
+
+    Time to regain sync, to within 2ms     old     new
+    position dropout at 0s for 270ms    10.0ms  10.0ms
+    lens dropout at 0s for 1s            never   never
+
+    Frames                      old    new
+    measured                      0      0
+    held                          0      0
+    missing                      25     25
+    in sync                       0      0
+    blended across a reset        0      0
+    blended across a dropout      0      0
+    moved backward                0      0
+    worst measured error      0.0ms  0.0ms
+
+    """
+  expect_played("--summary", "length 1s\nfps 25\ndelay 40ms\n", readings, CommandResult { stdout })
+}
