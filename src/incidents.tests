@@ -59,39 +59,89 @@ test "those that start together have position first, and then resets, dropouts a
   ]
 }
 
-// Returns each of a sensor's rows, after what it's sorted by.
-fn plain_rows(lines: [Line]) -> List<((Duration, Int, Int), Text)> {
+// A row, with what it's sorted by.
+data Row { start: Duration, sensor: Int, kind: Int, text: Text }
+
+// This follows README.md's table.
+fn plain_rows(sensor: Sensor, lines: [Line], length: Duration) -> List<Row> {
   times = logs.plain_times(lines)
   is_late = List.filled_by(lines.size, at => 1us * lines[at].arrival > times[at] + 100ms)
-  var rows = List<((Duration, Int, Int), Text)>()
-  for at, line in lines {
-    (time, name, rank) = (times[at], line.sensor.name, if line.sensor is :position { 0 } else { 1 })
-    if at > 0 and logs.has_reset_between(lines, at - 1, at) {
-      rows.push(((time, rank, 0), "{name} reset at {time}"))
-    }
-
-    if at + 1 < lines.size and logs.has_dropout_between(lines, times, at, at + 1) {
-      rows.push(((time, rank, 1), "{name} dropout at {time} for {times[at + 1] - time}"))
+  var found = List<(Int, Duration, Duration)>()
+  if lines.is_empty() { found.push((1, 0s, length)) }
+  for at, time in times {
+    if at > 0 and logs.has_reset_between(lines, at - 1, at) { found.push((0, time, time)) }
+    if at == 0 and time > 250ms { found.push((1, 0s, time)) }
+    if at + 1 == lines.size {
+      if time + 250ms < length { found.push((1, time, length)) }
+    } else if logs.has_dropout_between(lines, times, at, at + 1) {
+      found.push((1, time, times[at + 1]))
     }
 
     if is_late[at] and is_late.get(at - 1) != true {
       count = is_late[at..].find(false) else lines.size - at
-      end = 1us * lines[at + count - 1].arrival
-      rows.push(((time, rank, 2), "{name} stall at {time} for {end - time}"))
+      found.push((2, time, 1us * lines[at + count - 1].arrival))
+    }
+  }
+
+  var rows = List<Row>()
+  for (kind, from, to) in found {
+    start = if from < 0s < to { 0s } else { from }
+    what = [
+      "reset at {start}",
+      "dropout at {start} for {to - start}",
+      "stall at {start} for {to - start}",
+    ]
+    if 0s <= start < length {
+      rows.push(Row { start, sensor: Int(sensor), kind, text: "{sensor.name} {what[kind]}" })
     }
   }
 
   rows
 }
 
+// A log may begin before the take, in it or after it.
+type Shift = Int where -150 <= it <= 250
+
+fn shifted(sensor: Sensor, events: [Event], hundredths: Shift) -> List<Line> {
+  logs.lines_of(sensor, events)
+    .map(line => Line { ..line, arrival: line.arrival + 10_000 * hundredths })
+}
+
 test "on any recording, the incidents agree with a plain search" (
   position_events: List<Event>,
   lens_events: List<Event>,
+  position_shift: Shift,
+  lens_shift: Shift,
 ) {
-  positions = logs.lines_of(:position, position_events)
-  lenses = logs.lines_of(:lens, lens_events)
-  expected = (plain_rows(positions) + plain_rows(lenses))
-    .filter(((key, _)) => 0s <= key.0 < 2s)
-    .sorted_by(row => row.0)
-  expect shown(logs.recording_of(lenses + positions), 2s) == expected.map(row => row.1)
+  is_shifted = each(false, true)
+  positions = shifted(:position, position_events, if is_shifted { position_shift } else { 0 })
+  lenses = shifted(:lens, lens_events, if is_shifted { lens_shift } else { 0 })
+  expected = (plain_rows(:position, positions, 2s) + plain_rows(:lens, lenses, 2s)).sorted_by(
+    row => (row.start, row.sensor, row.kind)
+  )
+  expect shown(logs.recording_of(lenses + positions), 2s) == expected.map(row => row.text)
+}
+
+test "whenever a sensor is silent or late during the take, a row says so" (
+  events: List<Event>,
+  shift: Shift,
+) {
+  lines = shifted(:lens, events, shift)
+  times = logs.plain_times(lines)
+  recorded = logs.recording_of(lines)
+  rows = find(Timeline(recorded.positions), Timeline(recorded.lenses), 2s)
+  for tick in 0..200 {
+    now = 10ms * tick
+    faults =
+      rows.filter(row => row.sensor is :lens and row.start <= now < row.end()).map(row => row.fault)
+    if times.all(time => (time - now).abs() > 250ms) {
+      expect faults.any(fault => fault is :dropout(_))
+    }
+
+    for at, line in lines {
+      if times[at] + 100ms < now < 1us * line.arrival {
+        expect faults.any(fault => fault is :stall(_))
+      }
+    }
+  }
 }
