@@ -24,7 +24,7 @@ These hold for simulated takes and for recordings.
 - The new tracker doesn't use a clock, at the start or after a reset, until two neighboring readings have arrived at about the pace that they were taken.
 - If a corrected offset or a lowered trim would take the new tracker's sample back in time, it repeats its last sample, marked as held. A frame whose aim is over 250 ms into a dropout is still missing.
 - A trim that was too large costs the new tracker no readings. Once it's lowered, frames are measured as soon as that wouldn't go back in time.
-- A dropout's gap counts in whole milliseconds, so one of 250.999 ms isn't more than 250 ms.
+- A dropout's gap counts in whole milliseconds, so one of 250.999 ms isn't more than 250 ms. A recorded sensor's silence at either end of the take counts to the microsecond.
 - Only a reading that isn't late ends a recording's stall. A reset or a dropout doesn't.
 - Simulated sensors start two seconds before the first frame, and every simulated take has the same camera move.
 - Simulated readings arrive in order, with no fixed delay. No tracker could tell such a delay from a clock's offset, so it's taken to have been calibrated out.

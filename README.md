@@ -152,12 +152,15 @@ Nobody knows a recording's true times, so hindsight replaces them in the report 
 - A sample's time lies between its two readings' times, by its weight. All times are rounded down to a microsecond.
 - For the rule on dropouts, two readings' gap is by their stamps, or by their times across a reset.
 
-These incidents each get a row of times to regain sync, if they start during the take. They're ordered by start, then position before lens, and then as here.
+These incidents each get a row of times to regain sync, if they start during the take. A dropout or a stall that starts before zero and ends after it is shown as starting at 0s, with the same end. Rows are ordered by the start that's shown, then position before lens, and then as here.
 
 | Row | Found where | It runs |
 |-|-|-|
 | `lens reset at T` | There's a reset | At the time of the first reading after it |
 | `lens dropout at T for D` | Three or more readings in a row are lost, or any in a gap of over 250 ms | From the time of the reading before it to that of the one after |
+| | The sensor's first reading is over 250 ms after zero | From zero to that reading's time |
+| | Its last is over 250 ms before the take's end | From that reading's time to the take's end |
+| | It has no readings | For the whole take |
 | `lens stall at T for D` | An unbroken series of readings each arrive over 100 ms after their times | From the first's time to the last's arrival |
 
 ## Limits of the comparison

@@ -5,30 +5,48 @@ fn shown(recorded: recording.Recording, length: Length) -> List<Text> {
   find(Timeline(recorded.positions), Timeline(recorded.lenses), length).map(each => "{each}")
 }
 
-// Each line has a lens reading's NUMBER, RESETS, STAMP and ARRIVAL.
+// Each line has a lens reading's NUMBER, RESETS, STAMP and ARRIVAL. The position has no readings,
+// so its one row is left out.
 fn of_lens(lines: [Str], length: Length = 10s) -> List<Text> {
-  shown(logs.parse(lines.map(line => "lens,{line},50,3000").join("\n")), length)
+  rows = shown(logs.parse(lines.map(line => "lens,{line},50,3000").join("\n")), length)
+  expect rows[0] == "position dropout at 0s for {length}"
+  copy rows[1..]
 }
 
 test "a dropout is three lost readings, or any in a gap of over 250 whole milliseconds" {
-  expect of_lens(["0,0,0,0", "3,0,0.250999,0.250999", "4,0,5,5"]) == []
-  expect of_lens(["0,0,0,0", "2,0,0.251,0.251"]) == ["lens dropout at 0s for 251ms"]
-  expect of_lens(["0,0,0,0", "4,0,0.04,0.04"]) == ["lens dropout at 0s for 40ms"]
+  expect of_lens(["0,0,0,0", "3,0,0.250999,0.250999", "4,0,5,5"], length: 5s) == []
+  expect of_lens(["0,0,0,0", "2,0,0.251,0.251"], length: 500ms) == ["lens dropout at 0s for 251ms"]
+  expect of_lens(["0,0,0,0", "4,0,0.04,0.04"], length: 250ms) == ["lens dropout at 0s for 40ms"]
 }
 
 test "across a reset, the gap is by the times" {
-  expect of_lens(["0,0,0,0", "2,1,60,0.1"]) == ["lens reset at 100ms"]
-  expect of_lens(["0,0,0,0", "2,0,0,1"]) == ["lens dropout at 0s for 1s", "lens reset at 1s"]
+  expect of_lens(["0,0,0,0", "2,1,60,0.1"], length: 250ms) == ["lens reset at 100ms"]
+  expect of_lens(["0,0,0,0", "2,0,0,1"], length: 1250ms)
+    == ["lens dropout at 0s for 1s", "lens reset at 1s"]
 }
 
 test "a dropout may take no time, or two days" {
-  expect of_lens(["0,0,0,1", "9,1,0,1"]) == ["lens reset at 1s", "lens dropout at 1s for 0s"]
+  expect of_lens(["0,0,0,1", "9,1,0,1"], length: 1250ms)
+    == ["lens dropout at 0s for 1s", "lens reset at 1s", "lens dropout at 1s for 0s"]
   expect of_lens(["0,0,0,0", "9,1,0,172800"]) == ["lens dropout at 0s for 172800s"]
 }
 
+test "a silence of over 250 ms at either end of the take is a dropout" {
+  expect of_lens(["0,0,0,0.25"], length: 500ms) == []
+  expect of_lens(["0,0,0,0.250001"], length: 500ms) == ["lens dropout at 0s for 250.001ms"]
+  expect of_lens(["0,0,0,0.249999"], length: 500ms) == ["lens dropout at 249.999ms for 250.001ms"]
+}
+
+test "a log that misses the take has one dropout" {
+  expect of_lens([], length: 1us) == ["lens dropout at 0s for {1us}"]
+  expect of_lens(["0,0,0,-172800"]) == ["lens dropout at 0s for 10s"]
+  expect of_lens(["0,0,0,172800"]) == ["lens dropout at 0s for 172800s"]
+}
+
 test "a stall's readings are over 100 ms late" {
-  expect of_lens(["0,0,0,0", "1,0,1,1.101"]) == []
-  expect of_lens(["0,0,0,0", "1,0,1,1.101001"]) == ["lens stall at 1.001s for 100.001ms"]
+  expect of_lens(["0,0,0,0", "1,0,1,1.101"], length: 1250ms) == []
+  expect of_lens(["0,0,0,0", "1,0,1,1.101001"], length: 1250ms)
+    == ["lens stall at 1.001s for 100.001ms"]
 }
 
 test "only a reading that isn't late ends a stall" {
@@ -37,10 +55,17 @@ test "only a reading that isn't late ends a stall" {
     == ["lens stall at 1.001s for 1.999s", "lens stall at 4.001s for 999ms"]
 }
 
-test "an incident that starts outside the take is left out, even if it reaches into it" {
+test "an incident that reaches into the take is shown from zero, and a later one is left out" {
   lines = ["0,0,0,-0.000001", "9,1,0,1", "10,2,0,2"]
-  expect of_lens(lines, length: 2s) == ["lens reset at 1s"]
-  expect of_lens(lines, length: 2s + 1us) == ["lens reset at 1s", "lens reset at 2s"]
+  expect of_lens(lines, length: 2s) == ["lens dropout at 0s for 1s", "lens reset at 1s"]
+  expect of_lens(lines, length: 2s + 1us)
+    == ["lens dropout at 0s for 1s", "lens reset at 1s", "lens reset at 2s"]
+  expect of_lens(["0,0,0,-2", "1,0,1,1", "2,0,3,1"], length: 1s) == ["lens stall at 0s for 1s"]
+}
+
+test "an incident that's over by zero is left out" {
+  expect of_lens(["0,0,0,-1", "9,0,1,0"], length: 250ms) == []
+  expect of_lens(["0,0,0,-2", "1,0,1,0", "2,0,2,0"], length: 250ms) == []
 }
 
 test "those that start together have position first, and then resets, dropouts and stalls" {
@@ -49,7 +74,7 @@ test "those that start together have position first, and then resets, dropouts a
     for timing in ["0,0,0,0", "1,1,0,2", "9,1,1,2"] { text.add("{sensor},{timing},{values}\n") }
   }
 
-  expect shown(logs.parse(text), 10s) == [
+  expect shown(logs.parse(text), 2s) == [
     "position reset at 1.001s",
     "position dropout at 1.001s for 999ms",
     "position stall at 1.001s for 999ms",
@@ -134,7 +159,13 @@ test "whenever a sensor is silent or late during the take, a row says so" (
     now = 10ms * tick
     faults =
       rows.filter(row => row.sensor is :lens and row.start <= now < row.end()).map(row => row.fault)
-    if times.all(time => (time - now).abs() > 250ms) {
+
+    // Nothing is lost between successive numbers, however far apart they are.
+    is_unbroken = any at in 1..lines.size {
+      times[at - 1] < now < times[at] and lines[at].number == lines[at - 1].number + 1
+    }
+
+    if times.all(time => (time - now).abs() > 250ms) and not is_unbroken {
       expect faults.any(fault => fault is :dropout(_))
     }
 
