@@ -11,7 +11,8 @@ pub fn parse(text: Str) -> Recording {
 // A reading's line in a recording. The times are in microseconds.
 pub data Line { sensor: Sensor, number: Int, resets: Int, stamp: Int, arrival: Int }
 
-pub fn recording_of(lines: [Line]) -> Recording { parse(lines.map(line => line.text()).join("\n")) }
+pub fn recording_of(lines: [Line]) -> Recording { parse(text_of(lines)) }
+pub fn text_of(lines: [Line]) -> Text { lines.map(line => "{line.text()}\n").join("") }
 
 // Each reading's values are made from its number, so that neighbors differ.
 fn Line.text(self) -> Text {

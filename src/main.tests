@@ -1,6 +1,8 @@
 // These tests run the real main, and the real Rust module, on a simulated machine.
 import csv
 import server/scenarios { CommandResult, run_command }
+import ./cables { SoundSensor }
+import ./logs
 
 const short_take = "length 2s\nfps 10\nlens reset at 1s\n"
 
@@ -641,4 +643,61 @@ test "a sensor that starts late has a row, and so has one with no readings" with
 
     """
   expect_played("--summary", "length 1s\nfps 25\ndelay 40ms\n", readings, CommandResult { stdout })
+}
+
+test "a lens that sends two readings in each packet is used" with scenarios {
+  lens = SoundSensor { start: -603ms, interval: 10ms, count: 106 }
+  readings = steady("position", 0, 12, stamp: 99_950, arrival: -50)
+    + logs.text_of(lens.lines(cables.in_packets(lens.times(), 20ms, phase: -593ms)))
+  stdout = """
+    Frames that differ: 10 of 10
+
+    Frames                      old    new
+    measured                     10     10
+    held                          0      0
+    missing                       0      0
+    in sync                       0     10
+    blended across a reset        0      0
+    blended across a dropout      0      0
+    moved backward                0      0
+    worst measured error      5.8ms  0.0ms
+
+    """
+  expect_played("--summary", "length 400ms\nfps 25\ndelay 40ms\n", readings, CommandResult {
+    stdout,
+  })
+}
+
+test "readings that are collected every 16 ms are used, after a reset too" with scenarios {
+  position = SoundSensor {
+    sensor: :position,
+    start: -803ms,
+    interval: 10ms,
+    count: 681,
+    reset: 200ms,
+  }
+
+  lens = SoundSensor { start: -150ms, interval: 200ms, count: 32 }
+  lines = position.lines(cables.in_packets(position.times(), 16ms, phase: -803ms))
+    + lens.lines(lens.times())
+  stdout = """
+    Frames that differ: 6 of 6
+
+    Time to regain sync, to within 2ms    old      new
+    position reset at 207.03ms          never  793.0ms
+
+    Frames                      old    new
+    measured                      6      6
+    held                          0      0
+    missing                       0      0
+    in sync                       0      6
+    blended across a reset        0      0
+    blended across a dropout      0      0
+    moved backward                0      0
+    worst measured error      7.9ms  0.0ms
+
+    """
+  expect_played("--summary", "length 6s\nfps 1\ndelay 200ms\n", logs.text_of(lines), CommandResult {
+    stdout,
+  })
 }
