@@ -17,31 +17,17 @@ const round_up = counted_per_lost
 
 pub type ClockOffset {
   pub readonly offset: Duration,
-  // Readings that come in one burst may all be equally stale, so they can't vouch for the offset.
-  // It's locked once two neighbors have arrived at about the pace that they were taken.
-  pub readonly is_locked: Bool,
   pub readonly last_stamp: Duration,
-  pub readonly last_arrival: Duration,
   // The counted microseconds that haven't yet let the offset rise. Rounding up at every reading
   // would let a fast sensor's offset rise far faster than any drift.
   carry: Carry = round_up,
 }
 
 pub fn ClockOffset.new(stamp: Duration, arrival: Duration) -> ClockOffset {
-  ClockOffset {
-    offset: arrival - stamp,
-    is_locked: false,
-    last_stamp: stamp,
-    last_arrival: arrival,
-  }
+  ClockOffset { offset: arrival - stamp, last_stamp: stamp }
 }
 
-pub fn ClockOffset.observe(
-  edit self,
-  stamp: Duration,
-  arrival: Duration,
-  follows_dropout: Bool = false,
-) {
+pub fn ClockOffset.observe(edit self, stamp: Duration, arrival: Duration) {
   // A reading is never thought to have been taken after it arrived.
   claim @offset <= arrival - stamp
 
@@ -54,16 +40,11 @@ pub fn ClockOffset.observe(
       and rise * 999 + @carry == (stamp - old @last_stamp).micros() + old @carry
   }
 
-  elapsed = stamp - @last_stamp
-  counted = elapsed.micros() + @carry
+  counted = (stamp - @last_stamp).micros() + @carry
   highest_possible = @offset + 1us * counted.floor_div(counted_per_lost)
   @offset = min(arrival - stamp, highest_possible)
   @carry = if @offset == arrival - stamp { round_up } else { counted.floor_mod(counted_per_lost) }
-
-  is_on_pace = (arrival - @last_arrival - elapsed).abs() <= elapsed / 2
-  if is_on_pace and not follows_dropout { @is_locked = true }
   @last_stamp = stamp
-  @last_arrival = arrival
 }
 
 // Returns what the sensor's clock showed at this time on the stage's.

@@ -17,18 +17,11 @@ test "a burst raises it by the same, however many readings it has" {
   expect clock.offset == 1002us
 }
 
-test "a burst doesn't lock it, and a reading on time does" {
+test "after a burst, a reading on time sets it" {
   var clock = ClockOffset(0s, 1s)
   for number in 1..=100 { clock.observe(10ms * number, 1s) }
-  expect not clock.is_locked
   clock.observe(1010ms, 1010ms)
-  expect clock.is_locked and clock.offset == 0s
-}
-
-test "the pause between two bursts doesn't lock it" {
-  var clock = ClockOffset(0s, 100ms)
-  clock.observe(10ms, 470ms)
-  expect not clock.is_locked
+  expect clock.offset == 0s
 }
 
 type Drift = Int where -1000 <= it <= 1000

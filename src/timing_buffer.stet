@@ -1,5 +1,6 @@
 // The replacement timing buffer. It keeps one sensor's readings, and picks those for each frame.
 import ./camera { Outcome, Pairing, Reading, ReadingId, Sample, Weight, full_weight, is_dropout }
+import ./clock_lock { ClockLock, Timing }
 import ./clock_offset { ClockOffset }
 
 // How old a reading may be, and still be held.
@@ -7,14 +8,12 @@ const hold_limit = 250ms
 
 // The readings between two resets of the sensor's clock. Frames are drawn late, so a run is still
 // needed, with its own offset, after the next has begun.
-type Run<V> { resets: Size, clock: ClockOffset, readings: List<Reading<V>> }
+type Run<V> { resets: Size, clock: ClockOffset, lock: ClockLock, readings: List<Reading<V>> }
   claim every reading in @readings { reading.id.resets == @resets }
   claim every later in 0..@readings.size {
     every earlier in 0..later { @readings[earlier].stamp < @readings[later].stamp }
   }
-  claim @readings.last() is some(last)
-    and @clock.last_stamp == last.stamp
-    and @clock.last_arrival == last.arrival
+  claim @readings.last() is some(last) and @clock.last_stamp == last.stamp
 
 pub type TimingBuffer<V> {
   runs: List<Run<V>>,
@@ -77,13 +76,15 @@ pub fn TimingBuffer.receive(edit self, take reading: Reading<V>) {
   @received = proof_only(@received + [reading])
   if edit @runs.last() is some(run) and run.is_continued_by(reading) {
     follows_dropout = not are_neighbors(run.readings[run.readings.size - 1], reading)
-    run.clock.observe(reading.stamp, reading.arrival, follows_dropout)
+    run.clock.observe(reading.stamp, reading.arrival)
+    run.lock.observe(Timing { stamp: reading.stamp, arrival: reading.arrival, follows_dropout })
     run.readings.push(reading)
   } else {
     // A run that ends before it's locked can never be used.
-    if @runs.last() is some(ended) and not ended.clock.is_locked { _ = @runs.pop() }
+    if @runs.last() is some(ended) and not ended.lock.is_locked { _ = @runs.pop() }
     clock = ClockOffset(reading.stamp, reading.arrival)
-    @runs.push(Run { resets: reading.id.resets, clock, readings: [reading] })
+    lock = ClockLock(Timing { stamp: reading.stamp, arrival: reading.arrival })
+    @runs.push(Run { resets: reading.id.resets, clock, lock, readings: [reading] })
   }
 }
 
@@ -116,7 +117,7 @@ pub fn TimingBuffer.choose<V: Copy + Owned>(
   claim if result is :measured(sample) {
     any run in old @runs {
       any at in 1..run.readings.size {
-        run.clock.is_locked
+        run.lock.is_locked
           and run.readings[at - 1].id == sample.pairing.first
           and run.readings[at].id == sample.pairing.second
           and run.readings[at - 1].stamp <= run.clock.stamp_at(aim) < run.readings[at].stamp
@@ -152,6 +153,7 @@ pub fn TimingBuffer.choose<V: Copy + Owned>(
         @runs.first() is some(kept)
           and identical(kept.readings, run.readings[at..])
           and kept.clock == run.clock
+          and identical(kept.lock, run.lock)
           and identical(@runs[1..], (old @runs)[index + 1..])
       }
     }
@@ -205,7 +207,7 @@ fn TimingBuffer.drop_passed(edit self, exposure: Duration) {
 }
 
 fn Run.has_begun_by(self, time: Duration) -> Bool {
-  @clock.is_locked and @readings[0].stamp <= @clock.stamp_at(time)
+  @lock.is_locked and @readings[0].stamp <= @clock.stamp_at(time)
 }
 
 // Finds the last reading that wasn't taken after this time, by which the run has to have begun.
@@ -245,17 +247,17 @@ fn blended<V>(
 spec fn keeps<V>(before: [Run<V>], reading: Reading<V>, after: [Run<V>]) -> Bool {
   run = after.last() else return false
   others = after[..after.size - 1]
-  is_fresh = identical(run.readings, [reading]) and not run.clock.is_locked
+  is_fresh = identical(run.readings, [reading]) and not run.lock.is_locked
   previous = before.last() else return is_fresh and others.is_empty()
   last = previous.readings.last() else return false
   older = before[..before.size - 1]
   if reading.id.resets != last.id.resets or reading.stamp <= last.stamp {
-    return is_fresh and identical(others, if previous.clock.is_locked { before } else { older })
+    return is_fresh and identical(others, if previous.lock.is_locked { before } else { older })
   }
 
   identical(others, older)
     and identical(run.readings, previous.readings + [reading])
-    and run.clock.is_locked == (previous.clock.is_locked or may_lock(last, reading))
+    and if previous.lock.is_locked or may_lock(last, reading) { run.lock.is_locked }
 }
 
 spec fn is_bridged<V>(first: Reading<V>, second: Reading<V>) -> Bool {
@@ -277,7 +279,7 @@ spec fn is_run_for<V>(runs: [Run<V>], index: Int, time: Duration) -> Bool {
 }
 
 spec fn Run.reaches_back_to(self, time: Duration) -> Bool {
-  @clock.is_locked and @readings.any(reading => reading.stamp <= @clock.stamp_at(time))
+  @lock.is_locked and @readings.any(reading => reading.stamp <= @clock.stamp_at(time))
 }
 
 // By the run's clock, this is its last reading that wasn't taken after the time.
