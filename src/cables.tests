@@ -34,6 +34,21 @@ pub fn in_packets(due: [Duration], period: Duration, phase: Duration = 0s) -> Li
   due.map(time => phase + period * (time - phase).micros().ceil_div(period.micros()))
 }
 
+// A cable that passes nothing in a stall, and otherwise at most one reading in each `gap`.
+pub fn drained(due: [Duration], gap: Duration, stalls: [(Duration, Duration)]) -> List<Duration> {
+  var arrivals = List<Duration>()
+  for time in due {
+    var arrival = if arrivals.last() is some(last) { max(time, last + gap) } else { time }
+    for (start, end) in stalls {
+      if start <= arrival < end { arrival = end }
+    }
+
+    arrivals.push(arrival)
+  }
+
+  arrivals
+}
+
 type Millis = Int where 2 <= it <= 100
 type Micros = Int where 0 <= it < 100_000
 type Period = Int where 1000 <= it <= 100_000
@@ -80,4 +95,20 @@ test "with packets up to 100 ms apart, a clock is used within half a second" (
 test "with packets further apart, it's used by the sixth" (lens: AnyLens, millis: LongPeriod) {
   set_time_limit(120s)
   expect_used(lens, 1ms * millis, wait: 5ms * millis)
+}
+
+test "after a reset in a backlog, it holds, is missing, and measures once it has caught up" {
+  lens = SoundSensor { start: -1s, interval: 10ms, count: 2200, reset: 5s }
+  arrivals = drained(lens.times(), 6ms, [(5s, 7s)])
+  replay = Replay(Take { length: 20s }, logs.recording_of(lens.lines(arrivals)))
+  for frame in replay.frames {
+    mark = frame.new_result.mark_of(:lens)
+    if 4990ms <= frame.exposure <= 5240ms {
+      expect mark == :held
+    } else if 5240ms < frame.exposure < 9960ms {
+      expect mark == :missing
+    } else if frame.exposure < 4990ms or frame.exposure >= 10460ms {
+      expect mark == :measured and replay.timing_error(frame, :stet, :lens) == 0s
+    }
+  }
 }

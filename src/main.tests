@@ -701,3 +701,56 @@ test "readings that are collected every 16 ms are used, after a reset too" with 
     stdout,
   })
 }
+
+test "no frame is measured from a backlog that follows a reset" with scenarios {
+  lens = SoundSensor { start: -105ms, interval: 10ms, count: 291, reset: 200ms }
+  readings = steady("position", 0, 53, stamp: 99_950, arrival: -50)
+    + logs.text_of(lens.lines(cables.drained(lens.times(), 6ms, [(200ms, 1203ms)])))
+  stdout = """
+    Frames that differ: 22 of 50
+
+    Time to regain sync, to within 2ms    old    new
+    lens reset at 207.5ms               never  never
+    lens stall at 207.5ms for 2.3395s   never  never
+
+    Frames                        old    new
+    measured                       21      5
+    held                           13      7
+    missing                        16     38
+    in sync                         5      5
+    blended across a reset          1      0
+    blended across a dropout        1      0
+    moved backward                  0      0
+    worst measured error      879.3ms  0.0ms
+
+    """
+  expect_played("--summary", "length 2s\nfps 25\ndelay 40ms\n", readings, CommandResult { stdout })
+}
+
+test "a slower lens is measured again once its backlog has drained" with scenarios {
+  position = SoundSensor { sensor: :position, start: -170ms, interval: 100ms, count: 83 }
+  lens = SoundSensor { start: -110ms, interval: 40ms, count: 203, reset: 300ms }
+  lines = position.lines(position.times())
+    + lens.lines(cables.drained(lens.times(), 24ms, [(300ms, 1198ms)]))
+  stdout = """
+    Frames that differ: 2 of 8
+
+    Time to regain sync, to within 2ms    old       new
+    lens reset at 332.2ms               never  2667.8ms
+    lens stall at 332.2ms for 1.9938s   never   674.0ms
+
+    Frames                        old    new
+    measured                        6      6
+    held                            1      0
+    missing                         1      2
+    in sync                         5      6
+    blended across a reset          0      0
+    blended across a dropout        0      0
+    moved backward                  0      0
+    worst measured error      400.5ms  0.0ms
+
+    """
+  expect_played("--summary", "length 8s\nfps 1\ndelay 40ms\n", logs.text_of(lines), CommandResult {
+    stdout,
+  })
+}
