@@ -112,3 +112,81 @@ test "after a reset in a backlog, it holds, is missing, and measures once it has
     }
   }
 }
+
+type StallMillis = Int where 100 <= it <= 600
+
+// The time between two arrivals in a backlog, as a percentage of that between two readings.
+type Pace = Int where 0 <= it <= 90
+type QuickPace = Int where 0 <= it <= 60
+
+// Whenever the lens is measured, it lags by no more than drift explains, or this much more. It's
+// measured from half a second after its last late reading, or after its reset.
+fn expect_no_stale_frame(
+  lens: SoundSensor,
+  arrivals: [Duration],
+  caught_up: Duration,
+  most_lag: Duration = 0s,
+) {
+  settled = if lens.reset < 24h { max(caught_up, lens.reset + lens.interval) } else { caught_up }
+  plan = Take { length: settled + 600ms, fps: 100, delay: 250ms }
+  for frame in Replay(plan, logs.recording_of(lens.lines(arrivals))).frames {
+    drawn = frame.exposure + plan.delay
+    if frame.new_result.lens is :measured(sample) {
+      shown = lens.start + lens.interval * sample.pairing.sample_time() / 1_000_000
+      expect frame.exposure - shown <= most_lag + (drawn - lens.start) / 499 + 10us
+    } else {
+      expect drawn < settled + 500ms + most_lag
+    }
+  }
+}
+
+// Returns when the first reading arrives that's no longer in the backlog.
+fn catch_up_time(due: [Duration], arrivals: [Duration]) -> Duration {
+  last_late =
+    List.filled_by(due.size, at => arrivals[at] > due[at]).find_last_where(is_late => is_late)
+  arrivals[(last_late else -1) + 1]
+}
+
+// The log may begin in the stall, and the reset may come before it, in it or in the backlog.
+test "no frame is measured from a backlog that gains over a tenth, and it's soon used again" (
+  any_lens: AnyLens,
+  start: ResetMillis,
+  millis: StallMillis,
+  pace: Pace,
+) {
+  set_time_limit(120s)
+  from = 1ms * start - 200ms
+  lens = any_lens.lasting(3s + 1ms * millis * 100 / (100 - pace))
+  arrivals = drained(lens.times(), lens.interval * pace / 100, [(from, from + 1ms * millis)])
+  expect_no_stale_frame(lens, arrivals, catch_up_time(lens.times(), arrivals))
+}
+
+test "nor if a quick one stalls again, or comes in packets of two readings or more" (
+  any_lens: AnyLens,
+  start: ResetMillis,
+  millis: StallMillis,
+  pace: QuickPace,
+  resumed: ResetMillis,
+  paused: ResetMillis,
+  packet: Millis,
+) {
+  set_time_limit(120s)
+  from = 1ms * start - 200ms
+  again = from + 1ms * (millis + resumed)
+  lens = any_lens.lasting(8s)
+  stalls = [(from, from + 1ms * millis), (again, again + 1ms * paused)]
+  due = drained(lens.times(), lens.interval * pace / 100, stalls[..each(1, 2)])
+  caught_up = catch_up_time(lens.times(), due)
+  expect_no_stale_frame(lens, due, caught_up)
+
+  // The least delayed reading of a packet may still have waited for one interval.
+  period = max(1ms * packet, lens.interval * 2)
+  if period <= 100ms {
+    expect_no_stale_frame(
+      lens,
+      in_packets(due, period),
+      caught_up + period,
+      most_lag: lens.interval,
+    )
+  }
+}
