@@ -4,31 +4,63 @@
 // is that each is less delayed than the last. The delay falls within a packet too, but it's back
 // where it was with the next. So the readings are judged over a stretch that holds several packets.
 
-// A shorter stretch couldn't tell a backlog from a little jitter.
-const shortest_stretch = 25ms
+type Micros = Int
+
+// In a shorter stretch, 2 ms of jitter could hide a backlog.
+const shortest_stretch = 20ms.micros()
+
+// After a bad start, the readings have to keep pace for this long. Among the many short stretches
+// of an uneven backlog, one would pass by chance.
+const retry_stretch = 400ms.micros()
+
+// A stretch whose delays differ by more than this would take over half a second to keep pace.
+const widest_retry = 125ms.micros()
 
 pub data Timing { stamp: Duration, arrival: Duration, follows_dropout: Bool = false }
 
 // This includes the clock's offset, so only the difference of two means anything.
-fn Timing.delay(self) -> Duration { @arrival - @stamp }
+fn Timing.delay(self) -> Micros { @arrival.micros() - @stamp.micros() }
 
 pub type ClockLock {
   pub readonly is_locked: Bool = false,
-  whole: Stretch,  // since the end of the first packet
+  whole: Stretch,                              // since the end of the first packet
+  retry: Stretch,                              // since the last sign of a backlog
+  pub readonly seen: ProofOnly<List<Timing>>,  // up to the reading that locked it
+}
+  claim @seen.size >= 1
+
+  // It locks as soon as the readings have kept pace since the first packet.
+  claim @is_locked or not is_on_pace(since_first_packet(@seen))
+
+  // Otherwise it takes 400 ms of readings that keep pace.
+  claim if @is_locked {
+    is_on_pace(since_first_packet(@seen)) or any from in 0..@seen.size {
+      is_on_pace(@seen[from..]) and watched(@seen[from..]) >= 400_000
+    }
+  }
+
+  claim @whole.seen == since_first_packet(@seen) and watched(@whole.seen) == watched(@seen)
+  claim @retry.seen.size <= @seen.size and @retry.seen == @seen[@seen.size - @retry.seen.size..]
+
+pub fn ClockLock.new(first: Timing) -> ClockLock {
+  claim result.seen == [first] and not result.is_locked
+
+  ClockLock { whole: Stretch(first), retry: Stretch(first), seen: proof_only([first]) }
 }
 
-pub fn ClockLock.new(first: Timing) -> ClockLock { ClockLock { whole: Stretch(first) } }
-
 pub fn ClockLock.observe(edit self, timing: Timing) {
-  if @is_locked { return }
+  claim if old @is_locked { identical(self, old self) } else { @seen == old @seen + [timing] }
 
-  elapsed = timing.stamp - @whole.last.stamp
-  is_on_pace = (timing.delay() - @whole.last.delay()).abs() <= elapsed / 2
+  if @is_locked { return }
+  @seen = proof_only(@seen + [timing])
 
   @whole.add(timing)
-  if @whole.length == 0s { @whole = Stretch(timing) }
+  if @whole.length == 0 { @whole = Stretch(timing) }
 
-  @is_locked = @whole.keeps_pace() or (is_on_pace and not timing.follows_dropout)
+  @retry.add(timing)
+  if @retry.is_catching_up() or @retry.spread() > widest_retry { @retry = Stretch(timing) }
+
+  @is_locked = @whole.keeps_pace() or (@retry.length >= retry_stretch and @retry.keeps_pace())
 }
 
 // Some readings in a row.
@@ -37,26 +69,72 @@ type Stretch {
   last: Timing,
   // From the first arrival to the last, less any dropouts. Two stale bursts with a dropout between
   // them could otherwise vouch for each other.
-  length: Duration = 0s,
-  least_delay: Duration,
-  most_delay: Duration,
+  length: Micros = 0,
+  least_delay: Micros,
+  most_delay: Micros,
+  seen: ProofOnly<List<Timing>>,
 }
+  claim @seen.first() == @first and @seen.last() == @last
+  claim @length == watched(@seen)
+  claim every timing in @seen { @least_delay <= lateness(timing) <= @most_delay }
+  claim any timing in @seen { lateness(timing) == @least_delay }
+  claim any timing in @seen { lateness(timing) == @most_delay }
 
 fn Stretch.new(first: Timing) -> Stretch {
-  Stretch { first, last: first, least_delay: first.delay(), most_delay: first.delay() }
+  claim result.seen == [first]
+
+  delay = first.delay()
+  Stretch { first, last: first, least_delay: delay, most_delay: delay, seen: proof_only([first]) }
 }
 
 fn Stretch.add(edit self, timing: Timing) {
-  if not timing.follows_dropout { @length += timing.arrival - @last.arrival }
+  claim @seen == old @seen + [timing]
+
+  if not timing.follows_dropout { @length += timing.arrival.micros() - @last.arrival.micros() }
   @last = timing
   @least_delay = min(@least_delay, timing.delay())
   @most_delay = max(@most_delay, timing.delay())
+  @seen = proof_only(@seen + [timing])
 }
 
 fn Stretch.keeps_pace(self) -> Bool {
+  claim result == is_on_pace(@seen)
+
   @length >= shortest_stretch and not @is_catching_up() and @spread() <= @length / 4
 }
 
 fn Stretch.is_catching_up(self) -> Bool { @first.delay() - @last.delay() > @length / 10 }
 
-fn Stretch.spread(self) -> Duration { @most_delay - @least_delay }
+fn Stretch.spread(self) -> Micros { @most_delay - @least_delay }
+
+// The rest of this file says when a clock may lock, by all its readings and in microseconds.
+
+// This is README.md's rule for keeping pace.
+spec fn is_on_pace(timings: [Timing]) -> Bool {
+  first = timings.first() else return false
+  last = timings.last() else return false
+  time = watched(timings)
+  time >= 20_000 and 10 * (lateness(first) - lateness(last)) <= time and every one in timings {
+    every other in timings { 4 * (lateness(one) - lateness(other)) <= time }
+  }
+}
+
+spec fn lateness(timing: Timing) -> Int { timing.arrival.micros() - timing.stamp.micros() }
+
+// Adds up the waits between arrivals, apart from those for dropouts.
+spec fn watched(timings: [Timing]) -> Int {
+  if timings.size < 2 { return 0 }
+  (previous, last) = (timings[timings.size - 2], timings[timings.size - 1])
+  wait = if last.follows_dropout { 0 } else { last.arrival.micros() - previous.arrival.micros() }
+  watched(timings[..timings.size - 1]) + wait
+}
+
+// It begins with the last reading by which no time had been watched.
+spec fn since_first_packet(timings: [Timing]) -> [Timing] {
+  last = timings.last() else return []
+  if watched(timings) == 0 {
+    [last]
+  } else {
+    since_first_packet(timings[..timings.size - 1]) + [last]
+  }
+}

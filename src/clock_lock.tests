@@ -11,7 +11,7 @@ fn locking_arrival(arrivals: [Duration]) -> Duration? {
 
 test "a burst doesn't lock it, and readings on time do" {
   arrivals = List.filled_by(200, number => max(1s, 10ms * number))
-  expect locking_arrival(arrivals) == 1010ms
+  expect locking_arrival(arrivals) == 1020ms
 }
 
 test "the pause between two bursts doesn't lock it" {
@@ -21,4 +21,46 @@ test "the pause between two bursts doesn't lock it" {
 test "packets lock it once they've lasted four times as long as a reading waits for one" {
   expect locking_arrival(List.filled_by(200, number => 20ms * (number / 2))) == 40ms
   expect locking_arrival(List.filled_by(200, number => 100ms * (number / 10))) == 400ms
+}
+
+test "a backlog is caught only if it gains more than a tenth" {
+  expect locking_arrival(List.filled_by(200, number => 5s + 9090us * number)) is none
+  expect locking_arrival(List.filled_by(200, number => 5s + 9091us * number)) == 5s + 9091us * 3
+}
+
+test "a moment on pace in a backlog doesn't lock it, and 400 ms does" {
+  steps = each(3, 30, 40)
+  arrivals = List.filled_by(200, number => 5s + 6ms * number + 4ms * (number - 50).clamp(0, steps))
+  expect locking_arrival(arrivals) == if steps == 40 { some(5700ms) } else { none }
+}
+
+test "the time in a dropout doesn't count" {
+  var lock = ClockLock(Timing { stamp: 0s, arrival: 5s })
+  lock.observe(Timing { stamp: 10ms, arrival: 5010ms })
+  lock.observe(Timing { stamp: 1s, arrival: 6s, follows_dropout: true })
+  expect not lock.is_locked
+  lock.observe(Timing { stamp: 1010ms, arrival: 6010ms })
+  expect lock.is_locked
+}
+
+type Jitter = Int where 0 <= it <= 2000
+type Drift = Int where -1000 <= it <= 1000
+
+// No rule could lock before the second reading, and a frame at the default rate lasts 41.7 ms.
+test "at the default rates and 2 ms of jitter, it locks within 23 ms of the second reading" (
+  delays: [Jitter; 8],
+  ppm: Drift,
+) {
+  interval = each(4ms, 10ms)
+  timings = List.filled_by(8, number => Timing {
+    stamp: interval * number,
+    arrival: interval * number * (1_000_000 + ppm) / 1_000_000 + 1us * delays[number],
+  })
+
+  var lock = ClockLock(timings[0])
+  for timing in timings[1..] {
+    if timing.arrival <= timings[1].arrival + 23ms { lock.observe(timing) }
+  }
+
+  expect lock.is_locked
 }

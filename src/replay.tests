@@ -28,6 +28,21 @@ test "no take makes it go back in time, or blend across a reset" (
   }
 }
 
+// If a reset's clock meets a stall before it's in use, it may be unused for half a second after the
+// trouble ends.
+fn is_settling(incidents: [Incident], time: Duration) -> Bool {
+  incidents.filter(each => each.fault is :reset_to_zero | :reset_by(_)).any(reset => {
+    var until = reset.start + 45ms, has_stalled = false
+    for other in incidents.sorted_by(each => each.start) {
+      if other.start > until or other.end() <= max(reset.start, other.start) { continue }
+      if other.fault is :stall(_) { has_stalled = true }
+      until = max(until, other.end() + if has_stalled { 500ms } else { 45ms })
+    }
+
+    has_stalled and reset.start < time < until
+  })
+}
+
 test "it's accurate whenever it says measured, and says so away from trouble" (
   seed: Int,
   drift_ppm: takes.Drift,
@@ -50,7 +65,7 @@ test "it's accurate whenever it says measured, and says so away from trouble" (
       mark = frame.new_result.mark_of(sensor)
       is_near_trouble =
         incidents.any(each => each.start - 15ms < frame.exposure < each.end() + 15ms)
-      expect mark == :measured or is_near_trouble
+      expect mark == :measured or is_near_trouble or is_settling(incidents, frame.exposure)
 
       shown = replay.true_time(frame, :stet, sensor) else continue
       hold = if mark == :held { 250ms } else { 0s }
@@ -163,17 +178,17 @@ test "on any take, both blend readings that have arrived, and in the same way" (
 }
 
 // A reading that has arrived, with the moment that it was really taken.
-data Arrival { id: camera.ReadingId, taken: Duration, delay: Duration }
+data Arrival { id: camera.ReadingId, taken: Duration, delay: Duration, stamp: Duration }
 
 fn new_arrivals(stage: Stage, input: camera.FrameInput, sensor: Sensor) -> List<Arrival> {
   readings = match sensor {
-    :position => input.positions.map(reading => (reading.id, reading.arrival))
-    :lens => input.lenses.map(reading => (reading.id, reading.arrival))
+    :position => input.positions.map(reading => (reading.id, reading.arrival, reading.stamp))
+    :lens => input.lenses.map(reading => (reading.id, reading.arrival, reading.stamp))
   }
 
-  readings.map(((id, arrival)) => {
+  readings.map(((id, arrival, stamp)) => {
     taken = stage.true_time(sensor, Pairing { first: id, second: id, weight: 0 })
-    Arrival { id, taken, delay: arrival - taken }
+    Arrival { id, taken, delay: arrival - taken, stamp }
   })
 }
 
@@ -199,12 +214,29 @@ fn is_covered(arrivals: [Arrival], from: Duration, to: Duration) -> Bool {
   end = arrivals.partition_point(each => each.taken <= to)
   if end == arrivals.size { return false }
   is_unbroken = every at in start..end { can_bridge(arrivals[at], arrivals[at + 1]) }
-  is_unbroken and any at in 1..arrivals.size {
-    (first, second) = (arrivals[at - 1], arrivals[at])
-    first.id.resets == arrivals[start].id.resets
-      and can_bridge(first, second)
-      and (second.delay - first.delay).abs() < (second.taken - first.taken) * 45 / 100
+  is_unbroken
+    and has_kept_pace(arrivals.filter(each => each.id.resets == arrivals[start].id.resets))
+}
+
+// By README.md's rule, one clock's readings have at some point kept pace since their first packet.
+fn has_kept_pace(run: [Arrival]) -> Bool {
+  var length = 0s, delays = List<Duration>()
+  for at, each in run {
+    arrival = each.taken + each.delay
+    if at > 0 and can_bridge(run[at - 1], each) {
+      length += arrival - run[at - 1].taken - run[at - 1].delay
+    }
+
+    if length == 0s { delays.clear() }
+    delay = arrival - each.stamp
+    delays.push(delay)
+    if length >= 20ms and (delays[0] - delay) * 10 <= length {
+      spread = (delays.max() else delay) - (delays.min() else delay)
+      if spread * 4 <= length { return true }
+    }
   }
+
+  false
 }
 
 // Returns how many samples had to be measured.

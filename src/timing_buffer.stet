@@ -247,7 +247,9 @@ fn blended<V>(
 spec fn keeps<V>(before: [Run<V>], reading: Reading<V>, after: [Run<V>]) -> Bool {
   run = after.last() else return false
   others = after[..after.size - 1]
-  is_fresh = identical(run.readings, [reading]) and not run.lock.is_locked
+  timing = Timing { stamp: reading.stamp, arrival: reading.arrival }
+  is_fresh =
+    identical(run.readings, [reading]) and run.lock.seen == [timing] and not run.lock.is_locked
   previous = before.last() else return is_fresh and others.is_empty()
   last = previous.readings.last() else return false
   older = before[..before.size - 1]
@@ -257,18 +259,18 @@ spec fn keeps<V>(before: [Run<V>], reading: Reading<V>, after: [Run<V>]) -> Bool
 
   identical(others, older)
     and identical(run.readings, previous.readings + [reading])
-    and if previous.lock.is_locked or may_lock(last, reading) { run.lock.is_locked }
+    and if previous.lock.is_locked {
+      run.lock.is_locked
+    } else {
+      run.lock.seen
+        == previous.lock.seen
+          + [Timing { ..timing, follows_dropout: not is_bridged(last, reading) }]
+    }
 }
 
 spec fn is_bridged<V>(first: Reading<V>, second: Reading<V>) -> Bool {
   steps = second.id.number - first.id.number
   steps == 1 or (2 <= steps <= 3 and second.stamp - first.stamp < 251ms)
-}
-
-// Two neighbors arrived at about the pace that they were taken.
-spec fn may_lock<V>(first: Reading<V>, second: Reading<V>) -> Bool {
-  elapsed = second.stamp - first.stamp
-  is_bridged(first, second) and (second.arrival - first.arrival - elapsed).abs() <= elapsed / 2
 }
 
 // A time belongs to the newest run whose clock is locked, and that has a reading as old as it.
