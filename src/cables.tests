@@ -113,6 +113,12 @@ test "after a reset in a backlog, it holds, is missing, and measures once it has
   }
 }
 
+test "nor is that backlog measured if its arrivals are logged to a hundredth of a second" {
+  lens = SoundSensor { start: -1s, interval: 10ms, count: 1300, reset: 5s }
+  due = drained(lens.times(), 6ms, [(5s, 7s + 1ms * each(0..10))])
+  expect_no_stale_frame(lens, in_packets(due, 10ms), catch_up_time(lens.times(), due))
+}
+
 type StallMillis = Int where 100 <= it <= 600
 
 // The time between two arrivals in a backlog, as a percentage of that between two readings.

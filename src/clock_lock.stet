@@ -6,8 +6,8 @@
 
 type Micros = Int
 
-// In a shorter stretch, 2 ms of jitter could hide a backlog.
-const shortest_stretch = 20ms.micros()
+// In a shorter stretch, 2 ms of jitter or arrivals that are rounded to 10 ms could hide a backlog.
+const shortest_stretch = 25ms.micros()
 
 // After a bad start, the readings have to keep pace for this long. Among the many short stretches
 // of an uneven backlog, one would pass by chance.
@@ -114,7 +114,7 @@ spec fn is_on_pace(timings: [Timing]) -> Bool {
   first = timings.first() else return false
   last = timings.last() else return false
   time = watched(timings)
-  time >= 20_000 and 10 * (lateness(first) - lateness(last)) <= time and every one in timings {
+  time >= 25_000 and 10 * (lateness(first) - lateness(last)) <= time and every one in timings {
     every other in timings { 4 * (lateness(one) - lateness(other)) <= time }
   }
 }

@@ -11,7 +11,7 @@ fn locking_arrival(arrivals: [Duration]) -> Duration? {
 
 test "a burst doesn't lock it, and readings on time do" {
   arrivals = List.filled_by(200, number => max(1s, 10ms * number))
-  expect locking_arrival(arrivals) == 1020ms
+  expect locking_arrival(arrivals) == 1030ms
 }
 
 test "the pause between two bursts doesn't lock it" {
@@ -39,7 +39,7 @@ test "the time in a dropout doesn't count" {
   lock.observe(Timing { stamp: 10ms, arrival: 5010ms })
   lock.observe(Timing { stamp: 1s, arrival: 6s, follows_dropout: true })
   expect not lock.is_locked
-  lock.observe(Timing { stamp: 1010ms, arrival: 6010ms })
+  lock.observe(Timing { stamp: 1015ms, arrival: 6015ms })
   expect lock.is_locked
 }
 
@@ -47,7 +47,7 @@ type Jitter = Int where 0 <= it <= 2000
 type Drift = Int where -1000 <= it <= 1000
 
 // No rule could lock before the second reading, and a frame at the default rate lasts 41.7 ms.
-test "at the default rates and 2 ms of jitter, it locks within 23 ms of the second reading" (
+test "at the default rates and 2 ms of jitter, it locks within 30 ms of the second reading" (
   delays: [Jitter; 8],
   ppm: Drift,
 ) {
@@ -59,7 +59,7 @@ test "at the default rates and 2 ms of jitter, it locks within 23 ms of the seco
 
   var lock = ClockLock(timings[0])
   for timing in timings[1..] {
-    if timing.arrival <= timings[1].arrival + 23ms { lock.observe(timing) }
+    if timing.arrival <= timings[1].arrival + 30ms { lock.observe(timing) }
   }
 
   expect lock.is_locked

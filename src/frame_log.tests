@@ -102,11 +102,11 @@ fn recorded_lens_cells(lines: Str) -> Text {
   row(replay, 0, replay.frames[0], :stet)[15..].join(",")
 }
 
-expect recorded_lens_cells("lens,0,0,0,-0.01,50,inf\nlens,1,0,0.02,0.01,50,inf")
+expect recorded_lens_cells("lens,0,0,0,-0.02,50,inf\nlens,1,0,0.04,0.02,50,inf")
   == "measured,0,1,0.500000,0.000000,50.000,inf"
 
 test "a time is exact, however far back an uncounted jump puts it" {
-  before = "lens,0,0,-4000000000,-0.03,50,900\nlens,1,0,-3999999999.980001,-0.01,50,900"
+  before = "lens,0,0,-4000000000,-0.04,50,900\nlens,1,0,-3999999999.970001,-0.01,50,900"
   expect recorded_lens_cells("{before}\nlens,2,0,4000000000,1,50,900")
-    == "held,1,1,0.000000,-7991999998.980021,50.000,900.000"
+    == "held,1,1,0.000000,-7991999998.970031,50.000,900.000"
 }

@@ -230,7 +230,7 @@ fn has_kept_pace(run: [Arrival]) -> Bool {
     if length == 0s { delays.clear() }
     delay = arrival - each.stamp
     delays.push(delay)
-    if length >= 20ms and (delays[0] - delay) * 10 <= length {
+    if length >= 25ms and (delays[0] - delay) * 10 <= length {
       spread = (delays.max() else delay) - (delays.min() else delay)
       if spread * 4 <= length { return true }
     }

@@ -42,7 +42,7 @@ test "with perfect clocks, the two trackers give exactly the same results" (
 test "a frame has the mark of its worse sensor" {
   input = perfect_input(50ms)
   aims = Aims { position: 50ms, lens: 50ms }
-  (lens_count, expected) = each((0, camera.Mark.missing), (3, :held), (7, :measured))
+  (lens_count, expected) = each((0, camera.Mark.missing), (4, :held), (7, :measured))
   var tracker = Tracker()
   frame = tracker.track(FrameInput { ..input, lenses: input.lenses[..lens_count] }, aims)
   expect frame.mark_of(:position) == :measured
