@@ -98,6 +98,28 @@ expect_text err 'hour.csv: line 1261401: NUMBER must be above'
 
 expect_exit 2 "$PROGRAM" recorded.take --readings .
 
+expect_exit 2 "$PROGRAM" recorded.take --readings hour.csv --readings hour.csv
+expect_text err '--readings can be given only once'
+[ ! -s out ]
+
+# For an hour, the position comes in packets 100 ms apart. The lens is reset as it stalls for 20
+# minutes, and its backlog takes 30 more to drain.
+awk 'BEGIN {
+  for (n = 0; n < 3604 * 250; n++) {
+    printf "position,%d,0,%.3f,%.3f,0,0,1700,0,0,0\n", n, n / 250, int(n / 25) / 10 - 1.904
+  }
+  for (n = 0; n < 3604 * 100; n++) {
+    time = n / 100 - 2
+    is_reset = time >= 300
+    arrival = is_reset && time < 3300 ? 1500 + (time - 300) * 0.6 : time
+    printf "lens,%d,%d,%.2f,%.3f,50,3000\n", n, is_reset, n / 100, arrival
+  }
+}' > backlog.csv
+echo 'delay 150ms' >> recorded.take
+expect_exit 0 timeout 60 "$PROGRAM" recorded.take --readings backlog.csv --summary
+grep -qE '^measured .* 14394$' out
+grep -qE '^worst measured error .* 0\.[01]ms$' out
+
 echo 'fps 0' > bad.take
 expect_exit 1 "$PROGRAM" bad.take
 expect_text err 'line 1: expected a frame rate'
