@@ -2,7 +2,7 @@
 
 A digital backdrop has to follow the camera, though the position and lens readings arrive on different clocks. camtrack plays a take to two trackers, from a simulation or from a stage's own recorded readings. It lists the frames where they differ, and how long each takes to regain synchronization.
 
-| | Old: the Rust crate in legacy/ | New: src/timing_buffer.stet and src/clock_offset.stet |
+| | Old: the Rust crate in legacy/ | New: src/timing_buffer.stet, src/clock_offset.stet and src/clock_lock.stet |
 |-|-|-|
 | Clock offset | A running average, which late readings drag along | The least delayed readings, with an allowance for drift |
 | Clock reset | Drops 29 readings as glitches, or drifts to the new offset | Starts a new offset at once, and keeps the old one for earlier frames |
@@ -163,12 +163,32 @@ These incidents each get a row of times to regain sync, if they start during the
 | | It has no readings | For the whole take |
 | `lens stall at T for D` | An unbroken series of readings each arrive over 100 ms after their times | From the first's time to the last's arrival |
 
+## When a clock comes into use
+
+At the start and after a reset, the new tracker can't tell how old a reading is. So it doesn't use a clock until the clock is *locked*, and meanwhile it holds for 250 ms and is then missing, as in any stall. A locked clock stays so until its next reset.
+
+A reading's *delay* is its arrival minus its stamp. A stretch of readings **keeps pace if the delay falls by at most a tenth of the stretch's length from first to last, and varies by at most a quarter of it.** The length goes by arrivals, leaves out dropouts, and has to be at least 25 ms. A clock locks once its readings have kept pace since the end of their first packet, or else for a later 400 ms.
+
+| The readings | It locks |
+|-|-|
+| Come singly, at the default rates, with up to 2 ms of jitter | About 30 ms after the first |
+| Come in regular packets up to 100 ms apart | Within half a second of the first packet |
+| Come in regular packets that are further apart | By the sixth packet |
+| Are in a stall or a backlog, at ten or more a second | Within half a second of catching up. Packets can add their own wait, and those over 100 ms apart many times the stall's length |
+
+**The limit is a backlog that gains a tenth.** One is caught if its delay falls by more than a tenth of the time, over every stretch of 25 ms or longer. For a sensor that's read every 10 ms, that's a cable that passes a reading every 9 ms or quicker. A backlog can pass for a healthy sensor if it drains more slowly, stands still or grows slowly, or does so just for its first 25 ms or for any 400 ms. Packets hide some of the gain: in packets 100 ms apart, a reading every 8 ms is caught, and one every 8.5 ms isn't.
+
+**The bound on lag.** Take any reading that has arrived since the clock's last reset. A measured sample lags its aim by no more than the time that reading really took to arrive, plus 2 ms for each second between it and the newest, plus 1 ms. That's to within two parts in a thousand, for a clock whose drift is in range and whose resets are noticed.
+- **Within the limit,** a clock locks only on readings that have caught up, so it lags by no more than their jitter or their wait for a packet.
+- **Beyond it,** every reading so far may be stale. Frames are then marked measured though they lag by the whole backlog, however many seconds that is, until it drains.
+- **A clock that was locked before the backlog** isn't fooled, at any pace. But its offset may rise as fast as the worst drift, so a frame can be measured from readings just short of its own, and lag by up to 2 ms for each second until the backlog has drained. `lens stall at 1s for 10.04s` gives one that lags by 7.3 ms, and a 90 s stall can give 180 ms if a dropout hides the burst's newest readings. Beyond the tolerance, such a frame isn't in sync.
+
 ## Limits of the comparison
 
 - **Resets have to be counted.** A small reset looks just like a slow cable. Without a count, only a reset that makes the stamps stand still or go back is noticed, and even a jump forward of hours is blended across. Simulated sensors always count theirs.
 - **The old module is a stand-in,** of a conventional design: a running average of the offset, a filter for outliers and a ring buffer. It ignores the count of resets. Its buffer has 1024 readings, so if more than that are taken between a frame's aim and its drawing, it can't measure, and holds a reading from after the frame. Its breaches of the rules are counted, and not prevented.
 - **Short gaps are bridged.** One or two lost readings are blended across, and the frame is called measured, if the gap is at most 250 whole milliseconds. At the default rates it's at most 30 ms. Readings with successive numbers are blended however far apart they are.
-- **A measured frame can lag after a stall.** The new tracker lets the offset rise as fast as the worst drift, so a frame that's served from the burst can lag by up to 2 ms for each second of the stall. `lens stall at 1s for 10.04s` gives one that lags by 7.3 ms, and a 90 s stall can give 180 ms if a dropout hides the burst's newest readings. Such a frame is marked measured, but beyond the tolerance it isn't in sync.
+- **A measured frame can lag after a stall,** within [the bound above](#when-a-clock-comes-into-use).
 
 ## What's proved
 
@@ -190,7 +210,8 @@ These hold for every take that runs to its end, whether it's simulated or record
 
 **How the new tracker chooses**
 
-These rules go by its own estimate of when each reading was taken. They use only a clock that's *locked*, which means that two neighboring readings have arrived at about the pace that they were taken. **It isn't proved that a clock ever locks, or that the estimate is close.** So the proofs allow a sensor to be missing though all its readings arrive, or to be measured though it's seconds late. REVIEWS.md has a recording of each.
+These rules go by its own estimate of when each reading was taken, and use only a clock that's [locked](#when-a-clock-comes-into-use). **It isn't proved that the estimate is close.**
+- A clock locks as soon as its readings have kept pace since their first packet. It never locks unless they have, or have kept pace for a later 400 ms. That it finds such a later stretch is only tested, and so is which packets and backlogs keep pace.
 - A measured sample has a reading on each side of its aim.
 - If the readings on each side of the aim have arrived and may be blended, the sample is measured. Otherwise the reading before the aim is held until it's 250 ms old, and then the sample is missing.
 - If a sample would go back in time, the last one is held instead.
@@ -216,8 +237,9 @@ One case is only tested: if no locked clock has a reading as old as the aim, the
 
 - The new tracker's accuracy, against the simulation's true times. Generated takes of a few seconds have up to 300 readings a second, and any drift, delay, jitter, loss and incidents, and are tried with and without trims. Two examples cover the lowest and highest rates.
   - A measured sample lags by no more than its clock's newest reading was delayed, give or take drift. In a stall's burst, the limit is the jitter, three readings and the worst drift.
-  - A frame is measured if the readings around its aim have arrived, their clock has had the chance to lock, and the aim is beyond every earlier one by more than that lag.
-  - At the default rates, with up to 2 ms of jitter and no trim, it recovers within a reading or two, and holds or misses a frame only near an incident.
+  - A frame is measured if the readings around its aim have arrived, their clock has kept pace since its first packet, and the aim is beyond every earlier one by more than that lag.
+  - At the default rates, with up to 2 ms of jitter and no trim, it recovers within a reading or two, and holds or misses a frame only near an incident. If a reset meets a stall, that may last half a second longer.
+- How soon a clock locks, and that no frame is measured from a backlog within the limit. Generated recordings have a sound sensor that's read 10 to 500 times a second, with any drift, a reset, packets, and one or two stalls that drain gradually.
 - That the old tracker blends readings that have arrived, with the same blending, on generated takes.
 - The simulation's dropouts, stalls and counts of resets, the report's rows and its totals. These are compared with plain models on generated takes.
 - That a simulated take's readings, played as a recording, give the same marks, readings, weights and values, on generated takes.
@@ -230,4 +252,4 @@ One case is only tested: if no locked clock has a reading as old as the aim, the
 
 The Rust code's results are checked against their types on every call. Arithmetic and indexes that the compiler can't prove safe are checked too, and a failure stops the program. It isn't proved that none fails, or that a take fits in memory.
 
-NOTES.md has the open questions and the finer rules.
+NOTES.md has the finer rules, and any open questions.
