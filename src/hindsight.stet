@@ -222,6 +222,7 @@ proof fn neighbors_keep_order<V>(
   require earlier.sample_time() <= later.sample_time()
   claim timeline.time_between(a, b, earlier.weight) <= timeline.time_between(c, d, later.weight)
 
+  // Each sample is of one reading or two neighbors, and lies between them.
   prove a <= b <= a + 1 and c <= d <= c + 1
 
   place_is_between(earlier)
