@@ -167,16 +167,18 @@ These incidents each get a row of times to regain sync, if they start during the
 
 At the start and after a reset, the new tracker can't tell how old a reading is. So it doesn't use a clock until the clock is *locked*, and meanwhile it holds for 250 ms and is then missing, as in any stall. A locked clock stays so until its next reset.
 
-A reading's *delay* is its arrival minus its stamp. A stretch of readings **keeps pace if the delay falls by at most a tenth of the stretch's length from first to last, and varies by at most a quarter of it.** The length goes by arrivals, leaves out dropouts, and has to be at least 25 ms. A clock locks once its readings have kept pace since the end of their first packet, or else for a later 400 ms.
+A reading's *delay* is its arrival minus its stamp. A stretch of readings **keeps pace if the delay falls by at most a tenth of the stretch's length from first to last, and varies by at most a quarter of it.** The length goes by arrivals, leaves out dropouts, and has to be at least 25 ms. A clock locks once its readings have kept pace since the end of their first packet, or else for a later 300 ms.
 
 | The readings | It locks |
 |-|-|
 | Come singly, at the default rates, with up to 2 ms of jitter | About 30 ms after the first |
 | Come in regular packets up to 100 ms apart | Within half a second of the first packet |
 | Come in regular packets that are further apart | By the sixth packet |
-| Are in a stall or a backlog, at ten or more a second | Within half a second of catching up. Packets can add their own wait, and those over 100 ms apart many times the stall's length |
+| Come singly, ten or more a second, after a stall or a backlog | Within half a second of catching up |
+| Come in packets up to 100 ms apart, after a stall or a backlog | At the default rates, within half a second of the packet that catches up. A slower sensor may need 400 ms plus ten readings |
+| Come in packets that are further apart, after a stall or a backlog | Only after up to ten times the stall's length |
 
-**The limit is a backlog that gains a tenth.** One is caught if its delay falls by more than a tenth of the time, over every stretch of 25 ms or longer. For a sensor that's read every 10 ms, that's a cable that passes a reading every 9 ms or quicker. A backlog can pass for a healthy sensor if it drains more slowly, stands still or grows slowly, or does so just for its first 25 ms or for any 400 ms. Packets hide some of the gain: in packets 100 ms apart, a reading every 8 ms is caught, and one every 8.5 ms isn't.
+**The limit is a backlog that gains a tenth.** One is caught if its delay falls by more than a tenth of the time, over every stretch of 25 ms or longer. For a sensor that's read every 10 ms, that's a cable that passes a reading every 9 ms or quicker. A backlog can pass for a healthy sensor if it drains more slowly, stands still or grows slowly, or does so just for its first 25 ms or for any 300 ms. Packets hide some of the gain: in packets 100 ms apart, a reading every 8 ms is caught, and one every 8.5 ms isn't.
 
 **The bound on lag.** Take any reading that has arrived since the clock's last reset. A measured sample lags its aim by no more than the time that reading really took to arrive, plus 2 ms for each second between it and the newest, plus 1 ms. That's to within two parts in a thousand, for a clock whose drift is in range and whose resets are noticed.
 - **Within the limit,** a clock locks only on readings that have caught up, so it lags by no more than their jitter or their wait for a packet.
@@ -211,7 +213,7 @@ These hold for every take that runs to its end, whether it's simulated or record
 **How the new tracker chooses**
 
 These rules go by its own estimate of when each reading was taken, and use only a clock that's [locked](#when-a-clock-comes-into-use). **It isn't proved that the estimate is close.**
-- A clock locks as soon as its readings have kept pace since their first packet. It never locks unless they have, or have kept pace for a later 400 ms. That it finds such a later stretch is only tested, and so is which packets and backlogs keep pace.
+- A clock locks as soon as its readings have kept pace since their first packet. It never locks unless they have, or have kept pace for a later 300 ms. That it finds such a later stretch is only tested, and so is which packets and backlogs keep pace.
 - A measured sample has a reading on each side of its aim.
 - If the readings on each side of the aim have arrived and may be blended, the sample is measured. Otherwise the reading before the aim is held until it's 250 ms old, and then the sample is missing.
 - If a sample would go back in time, the last one is held instead.

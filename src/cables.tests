@@ -119,6 +119,12 @@ test "nor is that backlog measured if its arrivals are logged to a hundredth of 
   expect_no_stale_frame(lens, in_packets(due, 10ms), catch_up_time(lens.times(), due))
 }
 
+test "a backlog that ends in packets is used within half a second of the one that catches up" {
+  lens = SoundSensor { start: 0s, interval: 1ms * each(4, 10, 22), count: 500 }
+  due = drained(lens.times(), lens.interval * 19 / 100, [(0s, 333ms)])
+  expect_no_stale_frame(lens, in_packets(due, 99ms), caught_up: 495ms, most_lag: lens.interval)
+}
+
 type StallMillis = Int where 100 <= it <= 600
 
 // The time between two arrivals in a backlog, as a percentage of that between two readings.
@@ -126,22 +132,23 @@ type Pace = Int where 0 <= it <= 90
 type QuickPace = Int where 0 <= it <= 60
 
 // Whenever the lens is measured, it lags by no more than drift explains, or this much more. It's
-// measured from half a second after its last late reading, or after its reset.
+// measured once it has waited this long after its last late reading, or after its reset.
 fn expect_no_stale_frame(
   lens: SoundSensor,
   arrivals: [Duration],
   caught_up: Duration,
   most_lag: Duration = 0s,
+  wait: Duration = 500ms,
 ) {
   settled = if lens.reset < 24h { max(caught_up, lens.reset + lens.interval) } else { caught_up }
-  plan = Take { length: settled + 600ms, fps: 100, delay: 250ms }
+  plan = Take { length: settled + wait + 100ms, fps: 100, delay: 250ms }
   for frame in Replay(plan, logs.recording_of(lens.lines(arrivals))).frames {
     drawn = frame.exposure + plan.delay
     if frame.new_result.lens is :measured(sample) {
       shown = lens.start + lens.interval * sample.pairing.sample_time() / 1_000_000
       expect frame.exposure - shown <= most_lag + (drawn - lens.start) / 499 + 10us
     } else {
-      expect drawn < settled + 500ms + most_lag
+      expect drawn < settled + wait
     }
   }
 }
@@ -185,7 +192,8 @@ test "nor if a quick one stalls again, or comes in packets of two readings or mo
   caught_up = catch_up_time(lens.times(), due)
   expect_no_stale_frame(lens, due, caught_up)
 
-  // The least delayed reading of a packet may still have waited for one interval.
+  // The least delayed reading of a packet may still have waited for one interval. While that wait
+  // shrinks, the packets look like a backlog.
   period = max(1ms * packet, lens.interval * 2)
   if period <= 100ms {
     expect_no_stale_frame(
@@ -193,6 +201,7 @@ test "nor if a quick one stalls again, or comes in packets of two readings or mo
       in_packets(due, period),
       caught_up + period,
       most_lag: lens.interval,
+      wait: max(500ms, 400ms + lens.interval * 10),
     )
   }
 }

@@ -11,7 +11,7 @@ const shortest_stretch = 25ms.micros()
 
 // After a bad start, the readings have to keep pace for this long. Among the many short stretches
 // of an uneven backlog, one would pass by chance.
-const retry_stretch = 400ms.micros()
+const retry_stretch = 300ms.micros()
 
 // A stretch whose delays differ by more than this would take over half a second to keep pace.
 const widest_retry = 125ms.micros()
@@ -32,10 +32,10 @@ pub type ClockLock {
   // It locks as soon as the readings have kept pace since the first packet.
   claim @is_locked or not is_on_pace(since_first_packet(@seen))
 
-  // Otherwise it takes 400 ms of readings that keep pace.
+  // Otherwise it takes 300 ms of readings that keep pace.
   claim if @is_locked {
     is_on_pace(since_first_packet(@seen)) or any from in 0..@seen.size {
-      is_on_pace(@seen[from..]) and watched(@seen[from..]) >= 400_000
+      is_on_pace(@seen[from..]) and watched(@seen[from..]) >= 300_000
     }
   }
 

@@ -28,10 +28,10 @@ test "a backlog is caught only if it gains more than a tenth" {
   expect locking_arrival(List.filled_by(200, number => 5s + 9091us * number)) == 5s + 9091us * 3
 }
 
-test "a moment on pace in a backlog doesn't lock it, and 400 ms does" {
-  steps = each(3, 30, 40)
+test "a moment on pace in a backlog doesn't lock it, and 300 ms does" {
+  steps = each(3, 20, 30)
   arrivals = List.filled_by(200, number => 5s + 6ms * number + 4ms * (number - 50).clamp(0, steps))
-  expect locking_arrival(arrivals) == if steps == 40 { some(5700ms) } else { none }
+  expect locking_arrival(arrivals) == if steps == 30 { some(5600ms) } else { none }
 }
 
 test "the time in a dropout doesn't count" {

@@ -117,7 +117,7 @@ awk 'BEGIN {
 }' > backlog.csv
 echo 'delay 150ms' >> recorded.take
 expect_exit 0 timeout 60 "$PROGRAM" recorded.take --readings backlog.csv --summary
-grep -qE '^measured .* 14394$' out
+grep -qE '^measured .* 14396$' out
 grep -qE '^worst measured error .* 0\.[01]ms$' out
 
 echo 'fps 0' > bad.take
