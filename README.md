@@ -173,12 +173,13 @@ A reading's *delay* is its arrival minus its stamp. A stretch of readings **keep
 |-|-|
 | Come singly, at the default rates, with up to 2 ms of jitter | About 30 ms after the first |
 | Come in regular packets up to 100 ms apart | Within half a second of the first packet |
+| Are collected more often than they're taken, at most 100 ms apart | Within half a second or eleven collections, whichever is longer |
 | Come in regular packets that are further apart | By the sixth packet |
 | Come singly, ten or more a second, after a stall or a backlog | Within half a second of catching up |
 | Come in packets up to 100 ms apart, after a stall or a backlog | At the default rates, within half a second of the packet that catches up. A slower sensor may need 400 ms plus ten readings |
 | Come in packets that are further apart, after a stall or a backlog | Only after up to ten times the stall's length |
 
-**The limit is a backlog that gains a tenth.** One is caught if its delay falls by more than a tenth of the time, over every stretch of 25 ms or longer. For a sensor that's read every 10 ms, that's a cable that passes a reading every 9 ms or quicker. A backlog can pass for a healthy sensor if it drains more slowly, stands still or grows slowly, or does so just for its first 25 ms or for any 300 ms. Packets hide some of the gain: in packets 100 ms apart, a reading every 8 ms is caught, and one every 8.5 ms isn't.
+**The limit is a backlog that gains a tenth.** One is caught if its delay falls by more than a tenth of the time, over every stretch of 25 ms or longer. For a sensor that's read every 10 ms, that's a cable that passes a reading every 9 ms or quicker. A backlog can pass for a healthy sensor if it drains more slowly, stands still or grows slowly, or does so just for a while: for 25 ms or more from its first packet, or for any 300 ms. A hiccup of a reading or two in its first few readings can be enough. Packets hide some of the gain: in packets 100 ms apart, a reading every 8 ms is caught, and one every 8.5 ms isn't.
 
 **The bound on lag.** Take any reading that has arrived since the clock's last reset. A measured sample lags its aim by no more than the time that reading really took to arrive, plus 2 ms for each second between it and the newest, plus 1 ms. That's to within two parts in a thousand, for a clock whose drift is in range and whose resets are noticed.
 - **Within the limit,** a clock locks only on readings that have caught up, so it lags by no more than their jitter or their wait for a packet.

@@ -34,6 +34,10 @@ test "a moment on pace in a backlog doesn't lock it, and 300 ms does" {
   expect locking_arrival(arrivals) == if steps == 30 { some(5600ms) } else { none }
 }
 
+test "a backlog passes if a hiccup puts its first readings on pace" {
+  expect locking_arrival([5s, 5006ms, 5018ms, 5028ms, 5034ms]) == 5028ms
+}
+
 test "the time in a dropout doesn't count" {
   var lock = ClockLock(Timing { stamp: 0s, arrival: 5s })
   lock.observe(Timing { stamp: 10ms, arrival: 5010ms })
