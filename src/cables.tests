@@ -116,7 +116,7 @@ test "after a reset in a backlog, it holds, is missing, and measures once it has
     } else if 5240ms < frame.exposure < 9960ms {
       expect mark == :missing
     } else if frame.exposure < 4990ms or frame.exposure >= 10460ms {
-      expect mark == :measured and replay.timing_error(frame, :stet, :lens) == 0s
+      expect mark == :measured and replay.timing_error(frame, :new, :lens) == 0s
     }
   }
 }

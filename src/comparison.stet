@@ -27,9 +27,9 @@ pub fn differing_frames(replay: Replay, tolerance: Duration) -> List<Size> {
 // This says what `sensor_differs` has to find, so the two mustn't share code.
 spec fn agree(replay: Replay, frame: Frame, sensor: Sensor, tolerance: Duration) -> Bool {
   is_paired_alike(frame, sensor)
-    and if replay.true_time(frame, :rust, sensor) is some(before)
-        and replay.true_time(frame, :stet, sensor) is some(after) {
-          before - after <= tolerance and after - before <= tolerance
+    and if replay.true_time(frame, :old, sensor) is some(old_time)
+        and replay.true_time(frame, :new, sensor) is some(new_time) {
+          old_time - new_time <= tolerance and new_time - old_time <= tolerance
         }
 }
 
@@ -47,8 +47,11 @@ fn differs(replay: Replay, frame: Frame, tolerance: Duration) -> Bool {
 // Two estimates of an offset are seldom equal, so weights count only beyond the tolerance.
 fn sensor_differs(replay: Replay, frame: Frame, sensor: Sensor, tolerance: Duration) -> Bool {
   if frame.old_result.mark_of(sensor) != frame.new_result.mark_of(sensor) { return true }
-  before = frame.old_result.pairing(sensor) else return false
-  after = frame.new_result.pairing(sensor) else return false
-  apart = replay.source.true_time(sensor, before) - replay.source.true_time(sensor, after)
-  before.first != after.first or before.second != after.second or apart.abs() > tolerance
+  old_pairing = frame.old_result.pairing(sensor) else return false
+  new_pairing = frame.new_result.pairing(sensor) else return false
+  old_time = replay.source.true_time(sensor, old_pairing)
+  new_time = replay.source.true_time(sensor, new_pairing)
+  old_pairing.first != new_pairing.first
+    or old_pairing.second != new_pairing.second
+    or (old_time - new_time).abs() > tolerance
 }

@@ -25,7 +25,7 @@ fn header() -> List<Text> {
 
 fn row(replay: Replay, number: Int, frame: Frame, version: Version) -> List<Text> {
   tracked = frame.result_of(version)
-  var cells: List<Text> = ["{number}", seconds(frame.exposure), version.label, tracked.mark().name]
+  var cells: List<Text> = ["{number}", seconds(frame.exposure), version.name, tracked.mark().name]
   cells += sensor_cells(replay, :position, tracked.position, pose_columns.size, pose_values)
   cells += sensor_cells(replay, :lens, tracked.lens, lens_columns.size, lens_values)
   cells

@@ -99,7 +99,7 @@ fn millionths(cell: Str) -> Int? { cell.replace(".", "").to_int() }
 // Returns the new tracker's cells for the lens, on a recording's first frame.
 fn recorded_lens_cells(lines: Str) -> Text {
   replay = Replay(takes.Take {}, logs.parse(lines))
-  row(replay, 0, replay.frames[0], :stet)[15..].join(",")
+  row(replay, 0, replay.frames[0], :new)[15..].join(",")
 }
 
 expect recorded_lens_cells("lens,0,0,0,-0.02,50,inf\nlens,1,0,0.04,0.02,50,inf")

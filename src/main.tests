@@ -82,9 +82,9 @@ fn read_log(text: Str) -> List<List<Logged>> {
   })
 }
 
-fn agree(before: Logged, after: Logged, tolerance: Duration) -> Bool {
-  Logged { ..before, time: after.time } == after
-    and ((before.time else 0) - (after.time else 0)).abs() <= tolerance.micros()
+fn agree(old_sample: Logged, new_sample: Logged, tolerance: Duration) -> Bool {
+  Logged { ..old_sample, time: new_sample.time } == new_sample
+    and ((old_sample.time else 0) - (new_sample.time else 0)).abs() <= tolerance.micros()
 }
 
 test "the list has just the frames that differ in the CSV, at any tolerance" with scenarios {

@@ -11,17 +11,16 @@ import ./timing_buffer { may_blend }
 import ./tracker { Tracker }
 import ./trims { TrimSchedule, are_aims }
 
-pub table Version | label: Str {
-  rust            | "old"
-  stet            | "new"
-}
+// The old tracker is the Rust module, and the new one is its replacement. Reports print these
+// names.
+pub type Version = old | new
 
 pub data Frame { exposure: Duration, aims: Aims, old_result: FrameResult, new_result: FrameResult }
 
 pub fn Frame.result_of(self, version: Version) -> FrameResult {
   match version {
-    :rust => @old_result
-    :stet => @new_result
+    :old => @old_result
+    :new => @new_result
   }
 }
 
@@ -191,8 +190,8 @@ pub fn Replay.spans_dropout(self, sensor: Sensor, pairing: Pairing) -> Bool {
 // The backdrop never shows an earlier moment of the stage's own time than it has already shown.
 pub proof fn true_time_never_goes_back(replay: Replay, sensor: Sensor, earlier: Size, later: Size) {
   require earlier < later < replay.frames.size
-  claim if replay.true_time(replay.frames[earlier], :stet, sensor) is some(first)
-      and replay.true_time(replay.frames[later], :stet, sensor) is some(second) {
+  claim if replay.true_time(replay.frames[earlier], :new, sensor) is some(first)
+      and replay.true_time(replay.frames[later], :new, sensor) is some(second) {
     first <= second
   }
 

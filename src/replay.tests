@@ -15,7 +15,7 @@ test "no take makes it go back in time, or blend across a reset" (
   plan = Take { ..any_take, length: 3s, incidents: mishaps.map(mishap => mishap.incident()) }
   replay = Replay(each(plan, dials.trimmed(plan, turns)))
   for sensor in Sensor.all {
-    expect replay.frames.filter_map(frame => replay.true_time(frame, :stet, sensor)).is_sorted()
+    expect replay.frames.filter_map(frame => replay.true_time(frame, :new, sensor)).is_sorted()
 
     resets = plan.incidents.filter(
       each => each.sensor == sensor and each.fault is :reset_to_zero | :reset_by(_)
@@ -67,7 +67,7 @@ test "it's accurate whenever it says measured, and says so away from trouble" (
         incidents.any(each => each.start - 15ms < frame.exposure < each.end() + 15ms)
       expect mark == :measured or is_near_trouble or is_settling(incidents, frame.exposure)
 
-      shown = replay.true_time(frame, :stet, sensor) else continue
+      shown = replay.true_time(frame, :new, sensor) else continue
       hold = if mark == :held { 250ms } else { 0s }
 
       // A burst has no prompt reading, so the offset may have risen as far as drift could take it.
@@ -83,7 +83,7 @@ test "a reset inside back-to-back stalls gives no late sample that's called meas
   stalls = "lens stall at 0s for 100ms\nlens stall at 100ms for 370ms"
   replay = Replay(takes.parse("seed 0\nfps 60\nlens jitter 2ms\nlens reset at 0s\n{stalls}"))
   for frame in replay.frames.filter(each => each.new_result.lens is :measured(_)) {
-    expect replay.timing_error(frame, :stet, :lens) is some(error) and error.abs() <= 2100us
+    expect replay.timing_error(frame, :new, :lens) is some(error) and error.abs() <= 2100us
   }
 }
 
@@ -93,7 +93,7 @@ test "a fast sensor's burst lags by no more than drift could explain" {
   replay = Replay(takes.parse("length 3s\ndelay 500ms\nlens rate 10000\n{trouble}"))
   frame = replay.frames[65]
   expect frame.new_result.lens is :measured(_)
-  expect replay.timing_error(frame, :stet, :lens) is some(error) and error.abs() <= 3ms
+  expect replay.timing_error(frame, :new, :lens) is some(error) and error.abs() <= 3ms
 }
 
 test "no frame is measured in a slow sensor's long dropout" {
@@ -132,8 +132,8 @@ test "both trackers are given the same readings" {
   var second_stage = Stage(replay.plan), old_tracker = OldTracker.new(), new_tracker = Tracker()
   for frame in replay.frames {
     input = second_stage.next_input(frame.exposure)
-    expect frame.result_of(:rust) == old_tracker.track(input, frame.aims)
-    expect frame.result_of(:stet) == new_tracker.track(input, frame.aims)
+    expect frame.result_of(:old) == old_tracker.track(input, frame.aims)
+    expect frame.result_of(:new) == new_tracker.track(input, frame.aims)
   }
 }
 
@@ -384,7 +384,7 @@ test "no recording makes it go back, or blend across a reset or a dropout" (
   times = logs.plain_times(lines)
   plan = Take { length: 3s, fps: 100, delay }
   replay = Replay(each(plan, dials.trimmed(plan, turns)), logs.recording_of(lines))
-  expect replay.frames.filter_map(frame => replay.true_time(frame, :stet, sensor)).is_sorted()
+  expect replay.frames.filter_map(frame => replay.true_time(frame, :new, sensor)).is_sorted()
   for frame in replay.frames {
     for version in Version.all {
       pairing = frame.result_of(version).pairing(sensor) else continue
@@ -392,7 +392,7 @@ test "no recording makes it go back, or blend across a reset or a dropout" (
       second = lines.find_where(line => line.number == pairing.second.number) else panic("unknown")
       has_reset = logs.has_reset_between(lines, first, second)
       has_dropout = logs.has_dropout_between(lines, times, first, second)
-      expect version == :rust or not (has_reset or has_dropout)
+      expect version == :old or not (has_reset or has_dropout)
 
       // The report judges both trackers' samples by these.
       expect pairing.spans_reset() == has_reset

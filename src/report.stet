@@ -37,15 +37,15 @@ fn frame_table(replay: Replay, numbers: [Size]) -> Text {
 
     frame = replay.frames[number]
     exposure = "{frame.exposure.float_seconds().to_fixed(3)}s"
-    rows.push(["{number}", exposure] + result_cells(replay, frame, :rust))
-    rows.push(["", ""] + result_cells(replay, frame, :stet))
+    rows.push(["{number}", exposure] + result_cells(replay, frame, :old))
+    rows.push(["", ""] + result_cells(replay, frame, :new))
   }
 
   unicode.format_table(rows, [:right, :right, :left, :left, :left, :right, :left, :right])
 }
 
 fn result_cells(replay: Replay, frame: Frame, version: Version) -> List<Text> {
-  var cells: List<Text> = [version.label, frame.result_of(version).mark().name]
+  var cells: List<Text> = [version.name, frame.result_of(version).mark().name]
   for sensor in Sensor.all {
     cells.push(readings_used(replay, frame.result_of(version), sensor))
     cells.push(replay.timing_error(frame, version, sensor).map(signed_ms) else "")
@@ -71,7 +71,7 @@ fn readings_used(replay: Replay, frame: camera.FrameResult, sensor: Sensor) -> T
 fn recovery_table(replay: Replay, tolerance: Duration) -> Text {
   columns = Version.all.map(version => sync.recovery_times(replay, version, tolerance))
   var rows: List<List<Text>> = [
-    row("Time to regain sync, to within {tolerance}", Version.all, version => version.label),
+    row("Time to regain sync, to within {tolerance}", Version.all, version => version.name),
   ]
   for index, incident in replay.incidents {
     rows.push(row("{incident}", columns, times => times[index].map(ms) else "never"))
@@ -83,7 +83,7 @@ fn recovery_table(replay: Replay, tolerance: Duration) -> Text {
 fn score_table(replay: Replay, tolerance: Duration) -> Text {
   columns = Version.all.map(version => Score(replay, version, tolerance))
   rows = [
-    row("Frames", Version.all, version => version.label),
+    row("Frames", Version.all, version => version.name),
     row("measured", columns, score => "{score.measured}"),
     row("held", columns, score => "{score.held}"),
     row("missing", columns, score => "{score.missing}"),

@@ -91,7 +91,7 @@ test "on any take, each listed frame and each incident has its own results" (
   expect rows_below("frame ", printed) == frame_rows
 
   var incident_rows = small.plan().incidents.map(incident => "{incident}")
-  for version in [Version.rust, :stet] {
+  for version in [Version.old, :new] {
     for index, time in sync.recovery_times(replay, version, 20ms) {
       incident_rows[index].add(" {time.map(ms) else "never"}")
     }

@@ -9,7 +9,7 @@ fn score(description: Str, version: Version) -> Score {
 
 test "a dropout is scored" {
   description = "fps 10\nlens dropout at 1s for 1s"
-  expect score(description, :stet) is Score {
+  expect score(description, :new) is Score {
     measured: 89,
     held: 3,
     missing: 8,
@@ -20,7 +20,7 @@ test "a dropout is scored" {
     ..,
   }
 
-  expect score(description, :rust) is Score {
+  expect score(description, :old) is Score {
     measured: 90,
     held: 5,
     missing: 5,
@@ -33,24 +33,24 @@ test "a dropout is scored" {
 }
 
 test "a blend across a slow sensor's long dropout is counted, and isn't in sync" {
-  old_score = score("delay 1s\nlens rate 1\nlens dropout at 3s for 2s", :rust)
+  old_score = score("delay 1s\nlens rate 1\nlens dropout at 3s for 2s", :old)
   expect old_score.across_dropout == 24
   expect old_score.in_sync == old_score.measured - 24
 }
 
 test "a frame that's blended across both sensors' resets counts once" {
   description = "lens reset at 1s by 1ms\nposition reset at 1s by 1ms"
-  expect score(description, :rust).across_reset == 1
-  expect score(description, :stet).across_reset == 0
+  expect score(description, :old).across_reset == 1
+  expect score(description, :new).across_reset == 0
 }
 
 test "the worst error leaves out held samples" {
   description = "fps 100\nlens reset at 1s by -100ms\nposition dropout at 5s for 1s"
 
   // The old tracker aims 100 ms ahead, but can only blend what came in the 40 ms before drawing.
-  expect score(description, :rust).worst_error is some(error) and 30ms < error < 40ms
-  expect score(description, :stet).worst_error is some(error) and error <= 1us
-  expect score("lens loss 100\nposition loss 100", :stet).worst_error is none
+  expect score(description, :old).worst_error is some(error) and 30ms < error < 40ms
+  expect score(description, :new).worst_error is some(error) and error <= 1us
+  expect score("lens loss 100\nposition loss 100", :new).worst_error is none
 }
 
 // A frame in which the old tracker used this lens reading, or none.
@@ -69,7 +69,7 @@ fn frame_showing(number: u32?) -> Frame {
 
 test "a step back is counted even across a missing frame, and standing still isn't" {
   shown: List<u32?> = [5, 5, 9, 7, 8, none, 6]
-  expect count_backward(shown.map(frame_showing), :rust) == 2
+  expect count_backward(shown.map(frame_showing), :old) == 2
 }
 
 // Returns how many frames have a sample, from either sensor, for which the rule holds.
@@ -136,16 +136,16 @@ test "the old tracker's step back is counted for either sensor" {
   // dropout, the frames catch up with the buffer, and it goes back to measure them.
   sensor = each("position", "lens")
   description = "delay 1s\n{sensor} rate 2000\n{sensor} dropout at 2s for 1s"
-  expect score(description, :rust).backward == 1
-  expect score(description, :stet).backward == 0
+  expect score(description, :old).backward == 1
+  expect score(description, :new).backward == 0
 }
 
 test "when a trim is lowered, the old tracker steps back and the new one waits" {
   // The aim goes from 1.06s back to 1s, and then on to 1.04s and 1.08s.
   sensor = each("position", "lens")
   description = "fps 25\ndelay 200ms\n{sensor} trim 100ms\n{sensor} trim at 1s to 0s"
-  expect score(description, :rust) is Score { backward: 1, held: 0, in_sync: 250, .. }
-  expect score(description, :stet) is Score { backward: 0, held: 2, in_sync: 248, .. }
+  expect score(description, :old) is Score { backward: 1, held: 0, in_sync: 250, .. }
+  expect score(description, :new) is Score { backward: 0, held: 2, in_sync: 248, .. }
 }
 
 test "both measure again as soon as a trim that was far too large is taken off" {

@@ -15,7 +15,7 @@ pub fn is_in_sync(
   tolerance: Duration,
 ) -> Bool {
   // The claims about recovery rely on this function, so its own follows NOTES.md.
-  spec tracked = if version is :rust { frame.old_result } else { frame.new_result }
+  spec tracked = if version is :old { frame.old_result } else { frame.new_result }
   claim result
     == (tracked.mark_of(sensor) is :measured
       and tracked.pairing(sensor) is some(pairing)

@@ -21,21 +21,21 @@ test "both recover from a dropout with its first new reading" {
 
 test "after a reset, the old tracker waits for its thirtieth reading" {
   description = "lens reset at 5s\nposition reset at 1s"
-  expect recovery(description, :rust) == [300ms, 120ms]
-  expect recovery(description, :stet) == [10ms, 10ms]
+  expect recovery(description, :old) == [300ms, 120ms]
+  expect recovery(description, :new) == [10ms, 10ms]
 }
 
 test "after a small reset, the old tracker's error has to decay to the tolerance" {
   // It falls by 1/32 with each reading, so from 100 ms it takes 124 of them to reach 2 ms, and 73
   // to reach 10 ms. The frame that shows that reading is exposed later by the same error.
   description = "lens reset at 1s by 100ms"
-  expect recovery(description, :rust) == [1230ms]
-  expect recovery(description, :rust, tolerance: 10ms) == [730ms]
-  expect recovery(description, :stet) == [10ms]
+  expect recovery(description, :old) == [1230ms]
+  expect recovery(description, :old, tolerance: 10ms) == [730ms]
+  expect recovery(description, :new) == [10ms]
 }
 
 test "an incident that interrupts a recovery lengthens it" {
-  expect recovery("lens reset at 1s\nlens dropout at 1.03s for 1s", :stet) == [1040ms, 10ms]
+  expect recovery("lens reset at 1s\nlens dropout at 1.03s for 1s", :new) == [1040ms, 10ms]
 }
 
 test "there's no recovery from a dropout that outlasts the take" {
@@ -44,8 +44,8 @@ test "there's no recovery from a dropout that outlasts the take" {
 
 test "jitter can keep the old tracker from ever being in sync" {
   description = "lens jitter 8ms\nlens dropout at 1s for 100ms"
-  expect recovery(description, :rust) == [none]
-  expect recovery(description, :stet) == [10ms]
+  expect recovery(description, :old) == [none]
+  expect recovery(description, :new) == [10ms]
 }
 
 test "the earliest frame counts, even if a lowered trim gives a later one an earlier aim" {
@@ -68,7 +68,7 @@ fn plain_in_sync(
   tolerance: Duration,
 ) -> List<Bool> {
   replay.frames.map(frame => {
-    tracked = if version is :rust { frame.old_result } else { frame.new_result }
+    tracked = if version is :old { frame.old_result } else { frame.new_result }
     pairing = tracked.pairing(sensor) else return false
     steps = Int(pairing.second.number) - pairing.first.number
     aim = dials.plain_aim(replay.plan.trims, sensor, frame.exposure)
@@ -124,7 +124,7 @@ test "a sample that was made up across a long dropout never passes for a good on
         // A dropout that falls between two readings loses nothing.
         skips_reading = pairing.second.number > pairing.first.number + 1
         if skips_reading and from < dropout.start and dropout.end() <= to {
-          expect version == :rust and not is_in_sync(replay, frame, version, sensor, 1h)
+          expect version == :old and not is_in_sync(replay, frame, version, sensor, 1h)
         }
       }
     }
