@@ -153,7 +153,7 @@ fn expect_no_stale_frame(
   for frame in Replay(plan, logs.recording_of(lens.lines(arrivals))).frames {
     drawn = frame.exposure + plan.delay
     if frame.new_result.lens is :measured(sample) {
-      shown = lens.start + lens.interval * sample.pairing.sample_time() / 1_000_000
+      shown = lens.start + lens.interval * sample.pairing.progress() / 1_000_000
       expect frame.exposure - shown <= most_lag + (drawn - lens.start) / 499 + 10us
     } else {
       expect drawn < settled + wait

@@ -28,9 +28,10 @@ pub data FrameInput {
 // The readings behind a sample. One that's used alone is both the first and the second.
 pub data Pairing { first: ReadingId, second: ReadingId, weight: Weight }
 
-// Returns the chosen sample time, in millionths of the interval between readings. It's counted
-// from the take's first reading, so unlike a stamp it means the same on both sides of a reset.
-pub fn Pairing.sample_time(self) -> Int {
+// Returns how far through its sensor's readings a sample is, in millionths of a reading: halfway
+// from number 7 to number 8 is 7_500_000. Unlike a stamp, it orders samples across a reset, so the
+// rule that the chosen sample time never moves backward goes by it.
+pub fn Pairing.progress(self) -> Int {
   claim result == @first.number * 1_000_000 + (@second.number - @first.number) * @weight
 
   Int(@first.number) * (full_weight - @weight) + Int(@second.number) * @weight

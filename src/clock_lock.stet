@@ -16,16 +16,17 @@ const retry_stretch = 300ms.micros()
 // A stretch whose delays differ by more than this would take over half a second to keep pace.
 const widest_retry = 125ms.micros()
 
-pub data Timing { stamp: Duration, arrival: Duration, follows_dropout: Bool = false }
+// All that the lock needs to know of a reading.
+pub data Observation { stamp: Duration, arrival: Duration, follows_dropout: Bool = false }
 
 // This includes the clock's offset, so only the difference of two means anything.
-fn Timing.delay(self) -> Micros { @arrival.micros() - @stamp.micros() }
+fn Observation.delay(self) -> Micros { @arrival.micros() - @stamp.micros() }
 
 pub type ClockLock {
   pub readonly is_locked: Bool = false,
-  whole: Stretch,                              // since the end of the first packet
-  retry: Stretch,                              // since the last sign of a backlog
-  pub readonly seen: ProofOnly<List<Timing>>,  // up to the reading that locked it
+  whole: Stretch,                                   // since the end of the first packet
+  retry: Stretch,                                   // since the last sign of a backlog
+  pub readonly seen: ProofOnly<List<Observation>>,  // up to the reading that locked it
 }
   claim @seen.size >= 1
 
@@ -42,59 +43,62 @@ pub type ClockLock {
   claim @whole.seen == since_first_packet(@seen) and watched(@whole.seen) == watched(@seen)
   claim @retry.seen.size <= @seen.size and @retry.seen == @seen[@seen.size - @retry.seen.size..]
 
-pub fn ClockLock.new(first: Timing) -> ClockLock {
+pub fn ClockLock.new(first: Observation) -> ClockLock {
   claim result.seen == [first] and not result.is_locked
 
   ClockLock { whole: Stretch(first), retry: Stretch(first), seen: proof_only([first]) }
 }
 
-pub fn ClockLock.observe(edit self, timing: Timing) {
-  claim if old @is_locked { identical(self, old self) } else { @seen == old @seen + [timing] }
+pub fn ClockLock.observe(edit self, observation: Observation) {
+  claim if old @is_locked { identical(self, old self) } else { @seen == old @seen + [observation] }
 
   if @is_locked { return }
-  @seen = proof_only(@seen + [timing])
+  @seen = proof_only(@seen + [observation])
 
-  @whole.add(timing)
-  if @whole.length == 0 { @whole = Stretch(timing) }
+  @whole.add(observation)
+  if @whole.length == 0 { @whole = Stretch(observation) }
 
-  @retry.add(timing)
-  if @retry.is_catching_up() or @retry.spread() > widest_retry { @retry = Stretch(timing) }
+  @retry.add(observation)
+  if @retry.is_catching_up() or @retry.spread() > widest_retry { @retry = Stretch(observation) }
 
   @is_locked = @whole.keeps_pace() or (@retry.length >= retry_stretch and @retry.keeps_pace())
 }
 
 // Some readings in a row.
 type Stretch {
-  first: Timing,
-  last: Timing,
+  first: Observation,
+  last: Observation,
   // From the first arrival to the last, less any dropouts. Two stale bursts with a dropout between
   // them could otherwise vouch for each other.
   length: Micros = 0,
   least_delay: Micros,
   most_delay: Micros,
-  seen: ProofOnly<List<Timing>>,
+  seen: ProofOnly<List<Observation>>,
 }
   claim @seen.first() == @first and @seen.last() == @last
   claim @length == watched(@seen)
-  claim every timing in @seen { @least_delay <= lateness(timing) <= @most_delay }
-  claim any timing in @seen { lateness(timing) == @least_delay }
-  claim any timing in @seen { lateness(timing) == @most_delay }
+  claim every observation in @seen { @least_delay <= lateness(observation) <= @most_delay }
+  claim any observation in @seen { lateness(observation) == @least_delay }
+  claim any observation in @seen { lateness(observation) == @most_delay }
 
-fn Stretch.new(first: Timing) -> Stretch {
+fn Stretch.new(first: Observation) -> Stretch {
   claim result.seen == [first]
 
   delay = first.delay()
   Stretch { first, last: first, least_delay: delay, most_delay: delay, seen: proof_only([first]) }
 }
 
-fn Stretch.add(edit self, timing: Timing) {
-  claim @seen == old @seen + [timing]
+fn Stretch.add(edit self, observation: Observation) {
+  claim @seen == old @seen + [observation]
 
-  if not timing.follows_dropout { @length += timing.arrival.micros() - @last.arrival.micros() }
-  @last = timing
-  @least_delay = min(@least_delay, timing.delay())
-  @most_delay = max(@most_delay, timing.delay())
-  @seen = proof_only(@seen + [timing])
+  if not observation.follows_dropout {
+    @length += observation.arrival.micros() - @last.arrival.micros()
+  }
+
+  @last = observation
+  @least_delay = min(@least_delay, observation.delay())
+  @most_delay = max(@most_delay, observation.delay())
+  @seen = proof_only(@seen + [observation])
 }
 
 fn Stretch.keeps_pace(self) -> Bool {
@@ -110,31 +114,33 @@ fn Stretch.spread(self) -> Micros { @most_delay - @least_delay }
 // The rest of this file says when a clock may lock, by all its readings and in microseconds.
 
 // This is README.md's rule for keeping pace.
-spec fn is_on_pace(timings: [Timing]) -> Bool {
-  first = timings.first() else return false
-  last = timings.last() else return false
-  time = watched(timings)
-  time >= 25_000 and 10 * (lateness(first) - lateness(last)) <= time and every one in timings {
-    every other in timings { 4 * (lateness(one) - lateness(other)) <= time }
+spec fn is_on_pace(observations: [Observation]) -> Bool {
+  first = observations.first() else return false
+  last = observations.last() else return false
+  time = watched(observations)
+  time >= 25_000 and 10 * (lateness(first) - lateness(last)) <= time and every one in observations {
+    every other in observations { 4 * (lateness(one) - lateness(other)) <= time }
   }
 }
 
-spec fn lateness(timing: Timing) -> Int { timing.arrival.micros() - timing.stamp.micros() }
+spec fn lateness(observation: Observation) -> Int {
+  observation.arrival.micros() - observation.stamp.micros()
+}
 
 // Adds up the waits between arrivals, apart from those for dropouts.
-spec fn watched(timings: [Timing]) -> Int {
-  if timings.size < 2 { return 0 }
-  (previous, last) = (timings[timings.size - 2], timings[timings.size - 1])
+spec fn watched(observations: [Observation]) -> Int {
+  if observations.size < 2 { return 0 }
+  (previous, last) = (observations[observations.size - 2], observations[observations.size - 1])
   wait = if last.follows_dropout { 0 } else { last.arrival.micros() - previous.arrival.micros() }
-  watched(timings[..timings.size - 1]) + wait
+  watched(observations[..observations.size - 1]) + wait
 }
 
 // It begins with the last reading by which no time had been watched.
-spec fn since_first_packet(timings: [Timing]) -> [Timing] {
-  last = timings.last() else return []
-  if watched(timings) == 0 {
+spec fn since_first_packet(observations: [Observation]) -> [Observation] {
+  last = observations.last() else return []
+  if watched(observations) == 0 {
     [last]
   } else {
-    since_first_packet(timings[..timings.size - 1]) + [last]
+    since_first_packet(observations[..observations.size - 1]) + [last]
   }
 }

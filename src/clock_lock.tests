@@ -1,8 +1,8 @@
 // The first reading is taken at zero, and the rest 10 ms apart. Returns the arrival that locks it.
 fn locking_arrival(arrivals: [Duration]) -> Duration? {
-  var lock = ClockLock(Timing { stamp: 1h, arrival: arrivals[0] })
+  var lock = ClockLock(Observation { stamp: 1h, arrival: arrivals[0] })
   for number in 1..arrivals.size {
-    lock.observe(Timing { stamp: 1h + 10ms * number, arrival: arrivals[number] })
+    lock.observe(Observation { stamp: 1h + 10ms * number, arrival: arrivals[number] })
     if lock.is_locked { return arrivals[number] }
   }
 
@@ -39,11 +39,11 @@ test "a backlog passes if a hiccup puts its first readings on pace" {
 }
 
 test "the time in a dropout doesn't count" {
-  var lock = ClockLock(Timing { stamp: 0s, arrival: 5s })
-  lock.observe(Timing { stamp: 10ms, arrival: 5010ms })
-  lock.observe(Timing { stamp: 1s, arrival: 6s, follows_dropout: true })
+  var lock = ClockLock(Observation { stamp: 0s, arrival: 5s })
+  lock.observe(Observation { stamp: 10ms, arrival: 5010ms })
+  lock.observe(Observation { stamp: 1s, arrival: 6s, follows_dropout: true })
   expect not lock.is_locked
-  lock.observe(Timing { stamp: 1015ms, arrival: 6015ms })
+  lock.observe(Observation { stamp: 1015ms, arrival: 6015ms })
   expect lock.is_locked
 }
 
@@ -56,14 +56,14 @@ test "at the default rates and 2 ms of jitter, it locks within 30 ms of the seco
   ppm: Drift,
 ) {
   interval = each(4ms, 10ms)
-  timings = List.filled_by(8, number => Timing {
+  observations = List.filled_by(8, number => Observation {
     stamp: interval * number,
     arrival: interval * number * (1_000_000 + ppm) / 1_000_000 + 1us * delays[number],
   })
 
-  var lock = ClockLock(timings[0])
-  for timing in timings[1..] {
-    if timing.arrival <= timings[1].arrival + 30ms { lock.observe(timing) }
+  var lock = ClockLock(observations[0])
+  for observation in observations[1..] {
+    if observation.arrival <= observations[1].arrival + 30ms { lock.observe(observation) }
   }
 
   expect lock.is_locked

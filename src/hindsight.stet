@@ -191,7 +191,7 @@ spec fn between(from: Int, to: Int, weight: Int) -> Int {
 // Among samples of neighboring readings, a later one never shows an earlier moment.
 pub proof fn time_keeps_order<V>(timeline: Timeline<V>, earlier: Pairing, later: Pairing) {
   require skips_none(timeline.log.readings, earlier), skips_none(timeline.log.readings, later)
-  claim if earlier.sample_time() <= later.sample_time()
+  claim if earlier.progress() <= later.progress()
       and timeline.time_of(earlier) returns from
       and timeline.time_of(later) returns to {
     from <= to
@@ -200,7 +200,7 @@ pub proof fn time_keeps_order<V>(timeline: Timeline<V>, earlier: Pairing, later:
   prove every a: Size, b: Size, c: Size, d: Size {
     if timeline.is_at(earlier, a, b)
         and timeline.is_at(later, c, d)
-        and earlier.sample_time() <= later.sample_time() {
+        and earlier.progress() <= later.progress() {
       timeline.time_between(a, b, earlier.weight) <= timeline.time_between(c, d, later.weight)
     }
   } by {
@@ -219,14 +219,14 @@ proof fn neighbors_keep_order<V>(
 ) {
   require skips_none(timeline.log.readings, earlier), skips_none(timeline.log.readings, later)
   require timeline.is_at(earlier, a, b), timeline.is_at(later, c, d)
-  require earlier.sample_time() <= later.sample_time()
+  require earlier.progress() <= later.progress()
   claim timeline.time_between(a, b, earlier.weight) <= timeline.time_between(c, d, later.weight)
 
   // Each sample is of one reading or two neighbors, and lies between them.
   prove a <= b <= a + 1 and c <= d <= c + 1
 
-  place_is_between(earlier)
-  place_is_between(later)
+  progress_is_between(earlier)
+  progress_is_between(later)
 
   // Samples that overlap have the same two readings. The rest follow from the times being in order.
   if c < b and a < d {
@@ -235,12 +235,12 @@ proof fn neighbors_keep_order<V>(
   }
 }
 
-proof fn place_is_between(pairing: Pairing) {
+proof fn progress_is_between(pairing: Pairing) {
   require pairing.first.number <= pairing.second.number
 
   spec first = pairing.first.number * 1_000_000
   spec second = pairing.second.number * 1_000_000
-  claim first <= pairing.sample_time() <= second
-  claim if first < second and pairing.weight > 0 { first < pairing.sample_time() }
-  claim if first < second and pairing.weight < 1_000_000 { pairing.sample_time() < second }
+  claim first <= pairing.progress() <= second
+  claim if first < second and pairing.weight > 0 { first < pairing.progress() }
+  claim if first < second and pairing.weight < 1_000_000 { pairing.progress() < second }
 }

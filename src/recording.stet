@@ -70,8 +70,8 @@ pub fn Recording.add_lines(edit self, text: Str) {
 fn Recording.add_reading(edit self, fields: [Str]) {
   match fields {
     ["position", number, resets, stamp, arrival, x, y, z, pan, tilt, roll] => {
-      timing = read_timing(number, resets, stamp, arrival)
-      @positions.add(timing, Pose {
+      shared_fields = read_shared_fields(number, resets, stamp, arrival)
+      @positions.add(shared_fields, Pose {
         x: read_place(x),
         y: read_place(y),
         z: read_place(z),
@@ -81,8 +81,8 @@ fn Recording.add_reading(edit self, fields: [Str]) {
       })
     }
     ["lens", number, resets, stamp, arrival, focal_length, focus] => {
-      timing = read_timing(number, resets, stamp, arrival)
-      @lenses.add(timing, Lens {
+      shared_fields = read_shared_fields(number, resets, stamp, arrival)
+      @lenses.add(shared_fields, Lens {
         focal_length: read_lens_value(focal_length) else fail Problem.bad_focal_length,
         focus: read_focus(focus) else fail Problem.bad_focus,
       })
@@ -94,47 +94,47 @@ fn Recording.add_reading(edit self, fields: [Str]) {
 }
 
 // The fields that both sensors' lines have, as they're written.
-data Timing { number: u32, resets: u32, stamp: Duration, arrival: Duration }
+data SharedFields { number: u32, resets: u32, stamp: Duration, arrival: Duration }
 
-fn Log.add(edit self, timing: Timing, take value: V) {
+fn Log.add(edit self, fields: SharedFields, take value: V) {
   // A reading is refused just when it's out of order.
   claim fails
     == ((old @readings).last() is some(last)
-      and (timing.number <= last.id.number
-        or timing.resets < old @reported_resets
-        or timing.arrival < last.arrival))
+      and (fields.number <= last.id.number
+        or fields.resets < old @reported_resets
+        or fields.arrival < last.arrival))
 
   // It's kept as it's written, and the readings before it are left as they were.
   claim if succeeds {
-    @reported_resets == timing.resets
+    @reported_resets == fields.resets
       and @readings.last() is some(added)
       and identical(@readings, old @readings + [added])
       and (added.id.number, added.stamp, added.arrival)
-        == (timing.number, timing.stamp, timing.arrival)
+        == (fields.number, fields.stamp, fields.arrival)
       and identical(added.value, old value)
   }
 
   // There's a reset just where RESETS rises or STAMP doesn't.
   claim if succeeds and (old @readings).last() is some(last) and @readings.last() is some(added) {
     (added.id.resets != last.id.resets)
-      == (timing.resets > old @reported_resets or timing.stamp <= last.stamp)
+      == (fields.resets > old @reported_resets or fields.stamp <= last.stamp)
   }
 
-  var id = ReadingId { number: timing.number, resets: 0 }
+  var id = ReadingId { number: fields.number, resets: 0 }
   if @readings.last() is some(previous) {
-    if timing.number <= previous.id.number { fail Problem.number_not_risen }
-    if timing.resets < @reported_resets { fail Problem.resets_fell }
-    if timing.arrival < previous.arrival { fail Problem.arrival_fell }
-    is_reset = timing.resets > @reported_resets or timing.stamp <= previous.stamp
+    if fields.number <= previous.id.number { fail Problem.number_not_risen }
+    if fields.resets < @reported_resets { fail Problem.resets_fell }
+    if fields.arrival < previous.arrival { fail Problem.arrival_fell }
+    is_reset = fields.resets > @reported_resets or fields.stamp <= previous.stamp
     id.resets = if is_reset { previous.id.resets + 1 } else { previous.id.resets }
   }
 
-  @reported_resets = timing.resets
-  @readings.push(Reading { id, stamp: timing.stamp, arrival: timing.arrival, value })
+  @reported_resets = fields.resets
+  @readings.push(Reading { id, stamp: fields.stamp, arrival: fields.arrival, value })
 }
 
-fn read_timing(number: Str, resets: Str, stamp: Str, arrival: Str) -> Timing {
-  Timing {
+fn read_shared_fields(number: Str, resets: Str, stamp: Str, arrival: Str) -> SharedFields {
+  SharedFields {
     number: read_count(number) else fail Problem.bad_number,
     resets: read_count(resets) else fail Problem.bad_resets,
     stamp: read_time(stamp, max_stamp) else fail Problem.bad_stamp,

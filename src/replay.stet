@@ -46,13 +46,13 @@ spec fn blends_safely(frames: [Frame], sensor: Sensor) -> Bool {
   }
 }
 
-// Its sample time never moves backward, even across frames that are missing.
+// Its samples never move backward, even across frames that are missing.
 spec fn never_goes_back(frames: [Frame], sensor: Sensor) -> Bool {
   every later in 0..frames.size {
     every earlier in 0..later {
       if frames[earlier].new_result.pairing(sensor) is some(first)
           and frames[later].new_result.pairing(sensor) is some(second) {
-        first.sample_time() <= second.sample_time()
+        first.progress() <= second.progress()
       }
     }
   }
@@ -130,7 +130,7 @@ pub fn Replay.new(take plan: Take, take recorded: Recording? = none) -> Replay {
     invariant every sensor: Sensor {
       every frame in frames {
         if frame.new_result.pairing(sensor) is some(pairing) {
-          pairing.sample_time() <= new_tracker.reached(sensor)
+          pairing.progress() <= new_tracker.reached(sensor)
         }
       }
     }

@@ -55,8 +55,8 @@ fn count_backward(frames: [Frame], version: Version) -> Int {
     var went_back = false
     for index, sensor in Sensor.all {
       pairing = frame.result_of(version).pairing(sensor) else continue
-      if pairing.sample_time() < previous[index] { went_back = true }
-      previous[index] = pairing.sample_time()
+      if pairing.progress() < previous[index] { went_back = true }
+      previous[index] = pairing.progress()
     }
 
     if went_back { count += 1 }

@@ -117,7 +117,7 @@ fn plain_score(replay: Replay, version: Version, tolerance: Duration) -> Score {
     ),
     backward: frames_where(replay, version, (number, sensor, pairing) => {
       results[..number].filter_map(tracked => tracked.pairing(sensor)).last() is some(previous)
-        and pairing.sample_time() < previous.sample_time()
+        and pairing.progress() < previous.progress()
     }),
     worst_error: errors.max(),
   }

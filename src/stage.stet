@@ -12,11 +12,11 @@ const million = 1_000_000
 // When a sensor takes its readings. They're paced by its own clock, so they drift with it.
 type Schedule { start: Duration, rate: takes.Rate, drift_ppm: takes.Drift }
 
-// Converts a `Pairing.sample_time` to the true time on the stage's clock.
-fn Schedule.stage_time(self, sample_time: Size) -> Duration {
-  claim result == @start + 1us * (sample_time * 1_000_000 / (@rate * (1_000_000 + @drift_ppm)))
+// Converts a `Pairing.progress` to the true time on the stage's clock.
+fn Schedule.stage_time(self, progress: Size) -> Duration {
+  claim result == @start + 1us * (progress * 1_000_000 / (@rate * (1_000_000 + @drift_ppm)))
 
-  micros = sample_time.mul_div(million, @rate * (million + @drift_ppm), :floor)
+  micros = progress.mul_div(million, @rate * (million + @drift_ppm), :floor)
     else panic("drift changes a time by only a thousandth")
   @start + 1us * micros
 }
@@ -212,19 +212,19 @@ pub fn Stage.next_input(edit self, exposure: Duration) -> FrameInput {
 // Returns the moment that a sample really shows, which no tracker can know.
 pub fn Stage.true_time(self, sensor: Sensor, pairing: Pairing) -> Duration {
   match sensor {
-    :position => @position.schedule.stage_time(pairing.sample_time())
-    :lens => @lens.schedule.stage_time(pairing.sample_time())
+    :position => @position.schedule.stage_time(pairing.progress())
+    :lens => @lens.schedule.stage_time(pairing.progress())
   }
 }
 
 pub proof fn true_time_keeps_order(stage: Stage, sensor: Sensor, first: Pairing, second: Pairing) {
-  claim if first.sample_time() <= second.sample_time() {
+  claim if first.progress() <= second.progress() {
     stage.true_time(sensor, first) <= stage.true_time(sensor, second)
   }
 
   schedule = if sensor is :position { stage.position.schedule } else { stage.lens.schedule }
   pace = schedule.rate * (1_000_000 + schedule.drift_ppm)
-  division_keeps_order(first.sample_time() * 1_000_000, second.sample_time() * 1_000_000, pace)
+  division_keeps_order(first.progress() * 1_000_000, second.progress() * 1_000_000, pace)
 }
 
 proof fn division_keeps_order(low: Int, high: Int, divisor: Int) {

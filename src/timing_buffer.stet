@@ -1,6 +1,6 @@
 // The replacement timing buffer. It keeps one sensor's readings, and picks those for each frame.
 import ./camera { Outcome, Pairing, Reading, ReadingId, Sample, Weight, full_weight, is_dropout }
-import ./clock_lock { ClockLock, Timing }
+import ./clock_lock { ClockLock, Observation }
 import ./clock_offset { ClockOffset }
 
 // How old a reading may be, and still be held.
@@ -61,9 +61,9 @@ pub spec fn may_blend(pairing: Pairing) -> Bool {
 
 pub fn TimingBuffer.new<V>() -> TimingBuffer<V> { TimingBuffer { runs: [], latest: none } }
 
-// The latest sample time that has been chosen.
+// The progress of the latest sample that has been chosen.
 pub spec fn TimingBuffer.reached(self) -> Int {
-  if @latest is some(sample) { sample.pairing.sample_time() } else { 0 }
+  if @latest is some(sample) { sample.pairing.progress() } else { 0 }
 }
 
 // Readings have to be given in the order that they were taken.
@@ -77,13 +77,18 @@ pub fn TimingBuffer.receive(edit self, take reading: Reading<V>) {
   if edit @runs.last() is some(run) and run.is_continued_by(reading) {
     follows_dropout = not are_neighbors(run.readings[run.readings.size - 1], reading)
     run.clock.observe(reading.stamp, reading.arrival)
-    run.lock.observe(Timing { stamp: reading.stamp, arrival: reading.arrival, follows_dropout })
+    run.lock.observe(Observation {
+      stamp: reading.stamp,
+      arrival: reading.arrival,
+      follows_dropout,
+    })
+
     run.readings.push(reading)
   } else {
     // A run that ends before it's locked can never be used.
     if @runs.last() is some(ended) and not ended.lock.is_locked { _ = @runs.pop() }
     clock = ClockOffset(reading.stamp, reading.arrival)
-    lock = ClockLock(Timing { stamp: reading.stamp, arrival: reading.arrival })
+    lock = ClockLock(Observation { stamp: reading.stamp, arrival: reading.arrival })
     @runs.push(Run { resets: reading.id.resets, clock, lock, readings: [reading] })
   }
 }
@@ -103,7 +108,7 @@ pub fn TimingBuffer.choose<V: Copy + Owned>(
 ) -> Outcome<V> {
   claim @reached() >= old @reached()
   claim if result.pairing() is some(pairing) {
-    may_blend(pairing) and pairing.sample_time() == @reached() and skips_none(@received, pairing)
+    may_blend(pairing) and pairing.progress() == @reached() and skips_none(@received, pairing)
   }
 
   claim identical(@received, old @received)
@@ -166,7 +171,7 @@ pub fn TimingBuffer.choose<V: Copy + Owned>(
 
   outcome = selected else return @repeat_latest()
   :measured(sample) | :held(sample) = outcome else return :missing
-  if @latest is some(latest) and sample.pairing.sample_time() < latest.pairing.sample_time() {
+  if @latest is some(latest) and sample.pairing.progress() < latest.pairing.progress() {
     return @repeat_latest()
   }
 
@@ -247,9 +252,9 @@ fn blended<V>(
 spec fn keeps<V>(before: [Run<V>], reading: Reading<V>, after: [Run<V>]) -> Bool {
   run = after.last() else return false
   others = after[..after.size - 1]
-  timing = Timing { stamp: reading.stamp, arrival: reading.arrival }
+  observation = Observation { stamp: reading.stamp, arrival: reading.arrival }
   is_fresh =
-    identical(run.readings, [reading]) and run.lock.seen == [timing] and not run.lock.is_locked
+    identical(run.readings, [reading]) and run.lock.seen == [observation] and not run.lock.is_locked
   previous = before.last() else return is_fresh and others.is_empty()
   last = previous.readings.last() else return false
   older = before[..before.size - 1]
@@ -264,7 +269,7 @@ spec fn keeps<V>(before: [Run<V>], reading: Reading<V>, after: [Run<V>]) -> Bool
     } else {
       run.lock.seen
         == previous.lock.seen
-          + [Timing { ..timing, follows_dropout: not is_bridged(last, reading) }]
+          + [Observation { ..observation, follows_dropout: not is_bridged(last, reading) }]
     }
 }
 
@@ -305,7 +310,7 @@ spec fn is_best<V>(
   if readings.get(1) is some(second) and is_bridged(first, second) and first.stamp < second.stamp {
     weight = (target - first.stamp).micros() * 1_000_000 / (second.stamp - first.stamp).micros()
     if start + (second.id.number - first.id.number) * weight < reached {
-      outcome is :held(sample) and sample.pairing.sample_time() == reached
+      outcome is :held(sample) and sample.pairing.progress() == reached
     } else {
       outcome is :measured(sample)
         and sample.pairing.first == first.id
@@ -313,7 +318,7 @@ spec fn is_best<V>(
         and sample.pairing.weight == weight
     }
   } else if target - first.stamp <= 250ms {
-    outcome is :held(sample) and sample.pairing.sample_time() == max(start, reached)
+    outcome is :held(sample) and sample.pairing.progress() == max(start, reached)
   } else {
     outcome is :missing
   }

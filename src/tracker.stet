@@ -12,7 +12,7 @@ pub fn Tracker.new() -> Tracker {
   Tracker { positions: TimingBuffer(), lenses: TimingBuffer() }
 }
 
-// The latest sample time that has been chosen for a sensor.
+// The progress of the latest sample that has been chosen for a sensor.
 pub spec fn Tracker.reached(self, sensor: Sensor) -> Int {
   match sensor {
     :position => @positions.reached()
@@ -24,7 +24,7 @@ pub fn Tracker.track(edit self, input: FrameInput, aims: Aims) -> FrameResult {
   claim every sensor: Sensor { @reached(sensor) >= (old self).reached(sensor) }
   claim every sensor: Sensor {
     if result.pairing(sensor) is some(pairing) {
-      may_blend(pairing) and pairing.sample_time() == @reached(sensor)
+      may_blend(pairing) and pairing.progress() == @reached(sensor)
     }
   }
 
