@@ -5,13 +5,13 @@ import ./takes { Take, Trim }
 
 // Most trims of up to a second are more than a take's delay, and leave nothing to measure.
 pub type FineMillis = Int where 0 <= it <= 60
-pub type Amount = fine(FineMillis) | coarse(takes.Delay)
+pub type Amount = fine(FineMillis) | coarse(takes.TrimAmount)
 pub data Dial { sensor: Sensor, tenths: Tenths, amount: Amount }
 
 pub fn Dial.trim(self) -> Trim {
-  amount: takes.Delay = match @amount {
+  amount: takes.TrimAmount = match @amount {
     :fine(millis) => 1ms * millis
-    :coarse(delay) => delay
+    :coarse(any_amount) => any_amount
   }
 
   Trim { sensor: @sensor, start: 100ms * @tenths, amount }

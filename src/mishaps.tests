@@ -19,7 +19,7 @@ pub fn Mishap.incident(self) -> Incident {
 }
 
 pub type SlowRate = Int where 1 <= it <= 300
-pub data Rig { rate: SlowRate, drift_ppm: takes.Drift, jitter: takes.Delay, loss: takes.Percent }
+pub data Rig { rate: SlowRate, drift_ppm: takes.Drift, jitter: takes.Jitter, loss: takes.Percent }
 
 // A take with any drift, jitter, loss and delay, whose rates are low enough to play it quickly.
 pub data SmallTake {

@@ -286,7 +286,7 @@ test "at any drift, delay, jitter and loss, it's accurate, and measures what it 
 
 // Generated losses and jitter are mostly too heavy to leave much to measure.
 type LightLoss = takes.Percent where it <= 30
-type LightJitter = takes.Delay where it <= 10ms
+type LightJitter = takes.Jitter where it <= 10ms
 
 test "it's the same where the jitter and the loss are light" (
   small: SmallTake,

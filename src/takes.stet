@@ -8,6 +8,8 @@ pub type Length = Duration where 0s < it <= 24h
 pub type Start = Duration where 0s <= it <= 24h
 pub type Jump = Duration where -24h <= it <= 24h
 pub type Delay = Duration where 0s <= it <= 1s
+pub type Jitter = Duration where 0s <= it <= 1s
+pub type TrimAmount = Duration where 0s <= it <= 1s
 pub type Thousandths = Decimal(3)
 pub type FrameRate = Thousandths where 1 <= it <= 1000
 pub type Rate = Int where 1 <= it <= 10_000
@@ -26,13 +28,13 @@ pub data Take {
 }
 
 // From `start` on, the sensor is sampled this long after each frame's exposure.
-pub data Trim { sensor: Sensor, start: Start, amount: Delay }
+pub data Trim { sensor: Sensor, start: Start, amount: TrimAmount }
 
 // How long an incident lasts. A take's description gives a Length, but one that's found in a
 // recording may take no time, or run until the latest arrival.
 pub type Span = Duration where 0s <= it <= 48h
 
-pub data SensorSetup { rate: Rate, drift_ppm: Drift = 0, jitter: Delay = 0s, loss: Percent = 0 }
+pub data SensorSetup { rate: Rate, drift_ppm: Drift = 0, jitter: Jitter = 0s, loss: Percent = 0 }
 pub data Incident { sensor: Sensor, start: Start, fault: Fault }
 pub type Fault = dropout(Span) | stall(Span) | reset_to_zero | reset_by(Jump)
 
@@ -84,12 +86,14 @@ pub table Problem | message: LogLine {
   bad_start       | "expected a time such as 2.5s, from 0s to 24h"
   bad_jump        | "expected a time such as -80ms, from -24h to 24h"
   bad_delay       | "expected a time such as 2ms, from 0s to 1s"
+  bad_jitter      | "expected a time such as 2ms, from 0s to 1s"
+  bad_trim        | "expected a time such as 2ms, from 0s to 1s"
   bad_fps         | "expected a frame rate from 1 to 1000, with up to three decimals"
   bad_seed        | "expected a whole number that fits in 64 bits"
   bad_rate        | "expected a whole number of readings a second, from 1 to 10000"
   bad_drift       | "expected a whole number of parts per million, from -1000 to 1000"
   bad_loss        | "expected a percentage from 0 to 100, with up to three decimals"
-  after_the_end   | "this incident starts after the take has ended"
+  late_incident   | "this incident starts after the take has ended"
   late_trim       | "this trim starts after the take has ended"
   only_simulated  | "with --readings, a take may give only length, fps, delay and trims"
 }
@@ -115,7 +119,7 @@ pub fn parse(text: Str, is_recorded: Bool = false) -> Take {
   // This is checked last, because the length may be given after the incidents and the trims.
   var late_lines = List<BadLine>()
   if plan.incidents.find_where(incident => incident.start >= plan.length) is some(late) {
-    late_lines.push(BadLine { number: incident_lines[late], problem: :after_the_end })
+    late_lines.push(BadLine { number: incident_lines[late], problem: :late_incident })
   }
 
   if plan.trims.find_where(trim => trim.start >= plan.length) is some(late) {
@@ -151,7 +155,7 @@ fn SensorSetup.set(edit self, name: Str, word: Str) {
   match name {
     "rate" => @rate = read_rate(word) else fail Problem.bad_rate
     "drift" => @drift_ppm = read_drift(word) else fail Problem.bad_drift
-    "jitter" => @jitter = read_delay(word) else fail Problem.bad_delay
+    "jitter" => @jitter = read_jitter(word) else fail Problem.bad_jitter
     "loss" => @loss = read_percent(word) else fail Problem.bad_loss
     else => fail Problem.unknown_line
   }
@@ -161,7 +165,7 @@ fn read_trim(sensor: Str, start: Str, amount: Str) -> Trim {
   Trim {
     sensor: Sensor.from_name(sensor) else fail Problem.unknown_line,
     start: read_start(start) else fail Problem.bad_start,
-    amount: read_delay(amount) else fail Problem.bad_delay,
+    amount: read_trim_amount(amount) else fail Problem.bad_trim,
   }
 }
 
@@ -179,6 +183,8 @@ fn read_length(word: Str) -> Length? { Length.of(try time.parse_duration(word)) 
 fn read_start(word: Str) -> Start? { Start.of(try time.parse_duration(word)) }
 fn read_jump(word: Str) -> Jump? { Jump.of(try time.parse_duration(word)) }
 fn read_delay(word: Str) -> Delay? { Delay.of(try time.parse_duration(word)) }
+fn read_jitter(word: Str) -> Jitter? { Jitter.of(try time.parse_duration(word)) }
+fn read_trim_amount(word: Str) -> TrimAmount? { TrimAmount.of(try time.parse_duration(word)) }
 fn read_rate(word: Str) -> Rate? { Rate.of(try word.to_int()) }
 fn read_drift(word: Str) -> Drift? { Drift.of(try word.to_int()) }
 fn read_fps(word: Str) -> FrameRate? { FrameRate.of(try Thousandths.read(word)) }

@@ -53,7 +53,7 @@ test "an incident reads back as it's shown" (incident: Incident) {
   } else if incident.start < 24h {
     expect parse(text).incidents == [incident]
   } else {
-    expect parse(text) fails BadLine { number: 2, problem: :after_the_end }
+    expect parse(text) fails BadLine { number: 2, problem: :late_incident }
   }
 }
 
@@ -86,7 +86,7 @@ test "of a late trim and a late incident, the first line is named" {
 
   expect parse("lens trim 1ms\nlens reset at 11s\nlens trim at 10s to 0s") fails BadLine {
     number: 2,
-    problem: :after_the_end,
+    problem: :late_incident,
   }
 }
 
@@ -120,23 +120,23 @@ test "a bad line is refused with its number and its problem" {
     ("lens reset at -1s", :bad_start),
     ("lens reset at 1s by 2d", :bad_jump),
     ("delay -1ms", :bad_delay),
-    ("lens jitter 2s", :bad_delay),
+    ("lens jitter 2s", :bad_jitter),
     ("fps 0", :bad_fps),
     ("fps 23.9761", :bad_fps),
     ("seed 99999999999999999999", :bad_seed),
     ("position rate 0", :bad_rate),
     ("position drift 1001", :bad_drift),
     ("lens loss 101", :bad_loss),
-    ("lens reset at 10s", :after_the_end),
+    ("lens reset at 10s", :late_incident),
     ("lens trim", :unknown_line),
     ("crane trim 5ms", :unknown_line),
     ("lens trim 5ms 6ms", :unknown_line),
     ("lens trim at 1s", :unknown_line),
     ("lens trim at 1s by 5ms", :unknown_line),
     ("lens trim at 1s to 5ms for 1s", :unknown_line),
-    ("lens trim 5", :bad_delay),
-    ("lens trim -1us", :bad_delay),
-    ("position trim at 1s to 1.000001s", :bad_delay),
+    ("lens trim 5", :bad_trim),
+    ("lens trim -1us", :bad_trim),
+    ("position trim at 1s to 1.000001s", :bad_trim),
     ("lens trim at -1us to 5ms", :bad_start),
     ("lens trim at 10s to 0s", :late_trim),
   )
