@@ -39,6 +39,15 @@ pub fn Pairing.progress(self) -> Int {
 
 pub fn Pairing.spans_reset(self) -> Bool { @first.resets != @second.resets }
 
+// The sample is of one reading, or of two that came one after the other.
+pub spec fn skips_none<V>(readings: [Reading<V>], pairing: Pairing) -> Bool {
+  pairing.first == pairing.second or follows(readings, pairing.first, pairing.second)
+}
+
+pub spec fn follows<V>(readings: [Reading<V>], first: ReadingId, second: ReadingId) -> Bool {
+  any at in 1..readings.size { readings[at - 1].id == first and readings[at].id == second }
+}
+
 // A blend may bridge this many lost readings, in a gap that's this long. Any more is a dropout.
 const max_lost_readings = 2
 const max_gap = 250ms

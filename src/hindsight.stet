@@ -1,8 +1,7 @@
 // Estimates when a recording's readings were taken, from all of them. It only judges the trackers,
 // and they never see it.
-import ./camera { Pairing, Reading, ReadingId, Weight, full_weight }
+import ./camera { Pairing, Reading, ReadingId, Weight, full_weight, skips_none }
 import ./recording { Log }
-import ./timing_buffer { skips_none }
 
 // One sensor's readings, with each one's time by the stage's clock.
 pub type Timeline<V> { pub readonly log: Log<V>, pub readonly times: List<Duration> }

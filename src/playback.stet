@@ -4,7 +4,6 @@ import ./hindsight { Timeline }
 import ./incidents
 import ./recording { Recording }
 import ./takes { Incident }
-import ./timing_buffer
 
 pub type RecordedSensor<V> { pub readonly timeline: Timeline<V>, pub readonly delivered: Size = 0 }
   claim @delivered <= @timeline.log.readings.size
@@ -72,8 +71,8 @@ pub fn Playback.time_of(self, sensor: Sensor, pairing: Pairing) -> Duration {
 
 pub spec fn Playback.skips_none(self, sensor: Sensor, pairing: Pairing) -> Bool {
   match sensor {
-    :position => timing_buffer.skips_none(@position.timeline.log.readings, pairing)
-    :lens => timing_buffer.skips_none(@lens.timeline.log.readings, pairing)
+    :position => camera.skips_none(@position.timeline.log.readings, pairing)
+    :lens => camera.skips_none(@lens.timeline.log.readings, pairing)
   }
 }
 

@@ -1,5 +1,8 @@
 // The replacement timing buffer. It keeps one sensor's readings, and picks those for each frame.
-import ./camera { Outcome, Pairing, Reading, ReadingId, Sample, Weight, full_weight, is_dropout }
+import ./camera {
+  Outcome, Pairing, Reading, ReadingId, Sample, Weight, follows, full_weight, is_dropout,
+  skips_none,
+}
 import ./clock_lock { ClockLock, Observation }
 import ./clock_offset { ClockOffset }
 
@@ -31,15 +34,6 @@ pub type TimingBuffer<V> {
     }
   }
   claim if @runs.last() is some(run) { run.readings.last()?.id == @received.last()?.id }
-
-// The sample is of one reading, or of two that came one after the other.
-pub spec fn skips_none<V>(readings: [Reading<V>], pairing: Pairing) -> Bool {
-  pairing.first == pairing.second or follows(readings, pairing.first, pairing.second)
-}
-
-spec fn follows<V>(readings: [Reading<V>], first: ReadingId, second: ReadingId) -> Bool {
-  any at in 1..readings.size { readings[at - 1].id == first and readings[at].id == second }
-}
 
 pub spec fn is_among<V>(readings: [Reading<V>], id: ReadingId, value: V) -> Bool {
   any reading in readings { reading.id == id and identical(reading.value, value) }

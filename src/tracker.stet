@@ -1,7 +1,7 @@
 // The replacement tracker: a new timing buffer for each sensor, with the older module's blending.
-import ./camera { Aims, FrameInput, FrameResult, Lens, Pose, Sensor }
+import ./camera { Aims, FrameInput, FrameResult, Lens, Pose, Sensor, skips_none }
 import ./legacy { Legacy }
-import ./timing_buffer { TimingBuffer, is_among, may_blend, may_hold, skips_none }
+import ./timing_buffer { TimingBuffer, is_among, may_blend, may_hold }
 
 pub type Tracker {
   pub readonly positions: TimingBuffer<Pose>,
