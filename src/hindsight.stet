@@ -37,8 +37,8 @@ spec fn limit_from<V>(other: Reading<V>, reading: Reading<V>) -> Int {
   other.arrival.micros() + d + d.abs() / 1000
 }
 
-// Returns the moment that a sample shows, which is between its readings' times by its weight.
-pub fn Timeline.time_of(self, pairing: Pairing) -> Duration {
+// Estimates the moment that a sample really shows. It's between its readings' times, by its weight.
+pub fn Timeline.true_time(self, pairing: Pairing) -> Duration {
   claim any first in 0..@times.size {
     any second in 0..@times.size {
       @is_at(pairing, first, second)
@@ -188,11 +188,11 @@ spec fn between(from: Int, to: Int, weight: Int) -> Int {
 }
 
 // Among samples of neighboring readings, a later one never shows an earlier moment.
-pub proof fn time_keeps_order<V>(timeline: Timeline<V>, earlier: Pairing, later: Pairing) {
+pub proof fn true_time_keeps_order<V>(timeline: Timeline<V>, earlier: Pairing, later: Pairing) {
   require skips_none(timeline.log.readings, earlier), skips_none(timeline.log.readings, later)
   claim if earlier.progress() <= later.progress()
-      and timeline.time_of(earlier) returns from
-      and timeline.time_of(later) returns to {
+      and timeline.true_time(earlier) returns from
+      and timeline.true_time(later) returns to {
     from <= to
   }
 

@@ -41,15 +41,15 @@ test "on any recording, the times agree with a plain search" (events: List<Event
 test "a sample's time is between its readings' times, rounded down" {
   timeline = lens_timeline(["0,0,-1", "1,0,-0.99999", "2,0,0"])
   ids = timeline.log.readings.map(reading => reading.id)
-  expect timeline.time_of(Pairing { first: ids[0], second: ids[1], weight: 199_999 }) == -1s + 1us
-  expect timeline.time_of(Pairing { first: ids[0], second: ids[2], weight: 250_000 }) == -750ms
-  expect timeline.time_of(Pairing { first: ids[2], second: ids[2], weight: 0 }) == 0s
+  expect timeline.true_time(Pairing { first: ids[0], second: ids[1], weight: 199_999 }) == -1s + 1us
+  expect timeline.true_time(Pairing { first: ids[0], second: ids[2], weight: 250_000 }) == -750ms
+  expect timeline.true_time(Pairing { first: ids[2], second: ids[2], weight: 0 }) == 0s
 }
 
 test "a sample's time is exact across the longest jump" {
   timeline = lens_timeline(["0,-4000000000,0", "0,4000000000,0"])
   ids = timeline.log.readings.map(reading => reading.id)
-  expect timeline.time_of(Pairing { first: ids[0], second: ids[1], weight: 999_999 }) == -7992s
+  expect timeline.true_time(Pairing { first: ids[0], second: ids[1], weight: 999_999 }) == -7992s
 }
 
 test "a gap is by the stamps, or by the times across a reset" {

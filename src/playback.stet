@@ -62,10 +62,11 @@ pub fn Playback.next_input(edit self, exposure: Duration) -> FrameInput {
   }
 }
 
-pub fn Playback.time_of(self, sensor: Sensor, pairing: Pairing) -> Duration {
+// Returns hindsight's estimate of the moment that a sample really shows.
+pub fn Playback.true_time(self, sensor: Sensor, pairing: Pairing) -> Duration {
   match sensor {
-    :position => @position.timeline.time_of(pairing)
-    :lens => @lens.timeline.time_of(pairing)
+    :position => @position.timeline.true_time(pairing)
+    :lens => @lens.timeline.true_time(pairing)
   }
 }
 

@@ -200,8 +200,8 @@ pub proof fn true_time_never_goes_back(replay: Replay, sensor: Sensor, earlier: 
     match replay.source {
       :simulated(simulation) => stage.true_time_keeps_order(simulation, sensor, first, second)
       :recorded(playback) => match sensor {
-        :position => hindsight.time_keeps_order(playback.position.timeline, first, second)
-        :lens => hindsight.time_keeps_order(playback.lens.timeline, first, second)
+        :position => hindsight.true_time_keeps_order(playback.position.timeline, first, second)
+        :lens => hindsight.true_time_keeps_order(playback.lens.timeline, first, second)
       }
     }
   }

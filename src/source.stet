@@ -52,6 +52,6 @@ pub fn Source.next_input(edit self, exposure: Duration) -> FrameInput {
 pub fn Source.true_time(self, sensor: Sensor, pairing: Pairing) -> Duration {
   match self {
     :simulated(stage) => stage.true_time(sensor, pairing)
-    :recorded(playback) => playback.time_of(sensor, pairing)
+    :recorded(playback) => playback.true_time(sensor, pairing)
   }
 }
