@@ -1,8 +1,6 @@
 // Plays one take to both trackers, from the simulation or from a recording.
 import ./camera { Aims, FrameResult, Pairing, Sensor }
-import ./hindsight
 import ./legacy { OldTracker }
-import ./playback { Playback }
 import ./recording { Recording }
 import ./source { Source, has_arrived }
 import ./stage { Stage }
@@ -32,9 +30,8 @@ pub type Replay {
 }
   claim every sensor: Sensor { blends_safely(@frames, sensor) }
   claim every sensor: Sensor { never_goes_back(@frames, sensor) }
-  claim if @source is :recorded(playback) {
-    every sensor: Sensor { pairs_neighbors(@frames, playback, sensor) }
-  }
+  claim every sensor: Sensor { pairs_neighbors(@frames, @source, sensor) }
+  claim @source.has_rates_of(@plan)
   claim every later in 0..@frames.size {
     every earlier in 0..later { @frames[earlier].exposure <= @frames[later].exposure }
   }
@@ -58,22 +55,17 @@ spec fn never_goes_back(frames: [Frame], sensor: Sensor) -> Bool {
   }
 }
 
-// Its two readings are always next to each other in the recording.
-spec fn pairs_neighbors(frames: [Frame], playback: Playback, sensor: Sensor) -> Bool {
+// Its two readings are always next to each other in any recording.
+spec fn pairs_neighbors(frames: [Frame], source: Source, sensor: Sensor) -> Bool {
   every frame in frames {
-    if frame.new_result.pairing(sensor) is some(pairing) { playback.skips_none(sensor, pairing) }
+    if frame.new_result.pairing(sensor) is some(pairing) { source.skips_none(sensor, pairing) }
   }
 }
 
 pub fn Replay.new(take plan: Take, take recorded: Recording? = none) -> Replay {
   claim result.plan == old plan
-  claim if old recorded is some(given) {
-    result.source is :recorded(playback)
-      and identical(playback.position.timeline.log, given.positions)
-      and identical(playback.lens.timeline.log, given.lenses)
-  } else {
-    result.source is :simulated(_) and result.incidents == result.plan.incidents
-  }
+  claim result.source.plays(old recorded)
+  claim if old recorded is none { result.incidents == result.plan.incidents }
 
   // Every frame of the take gets exactly one result, in order.
   claim result.frames.size == (old plan).frame_count()
@@ -135,17 +127,8 @@ pub fn Replay.new(take plan: Take, take recorded: Recording? = none) -> Replay {
       }
     }
 
-    invariant if source is :recorded(playback) {
-      identical(
-        new_tracker.positions.received,
-        playback.position.timeline.log.readings[..playback.position.delivered],
-      )
-        and identical(
-          new_tracker.lenses.received,
-          playback.lens.timeline.log.readings[..playback.lens.delivered],
-        )
-        and every sensor: Sensor { pairs_neighbors(frames, playback, sensor) }
-    }
+    invariant source.has_played(new_tracker.positions.received, new_tracker.lenses.received)
+    invariant every sensor: Sensor { pairs_neighbors(frames, source, sensor) }
 
     exposure = plan.exposure(number)
     aims = schedule.aims(exposure)
@@ -158,11 +141,7 @@ pub fn Replay.new(take plan: Take, take recorded: Recording? = none) -> Replay {
     })
   }
 
-  incidents = match source {
-    :simulated(_) => plan.incidents
-    :recorded(playback) => playback.incidents(plan.length)
-  }
-
+  incidents = source.incidents(plan)
   Replay { plan, frames, source, incidents }
 }
 
@@ -178,13 +157,8 @@ pub fn Replay.timing_error(self, frame: Frame, version: Version, sensor: Sensor)
 
 // Readings that a tracker threw away count as lost too.
 pub fn Replay.spans_dropout(self, sensor: Sensor, pairing: Pairing) -> Bool {
-  steps = Int(pairing.second.number) - pairing.first.number
-  gap = match @source {
-    :simulated(_) => 1s * steps / @plan.setup(sensor).rate
-    :recorded(playback) => playback.gap(sensor, pairing)
-  }
-
-  camera.is_dropout(lost: steps - 1, gap)
+  lost = Int(pairing.second.number) - pairing.first.number - 1
+  camera.is_dropout(lost, @source.gap(sensor, pairing))
 }
 
 // The backdrop never shows an earlier moment of the stage's own time than it has already shown.
@@ -197,12 +171,6 @@ pub proof fn true_time_never_goes_back(replay: Replay, sensor: Sensor, earlier: 
 
   if replay.frames[earlier].new_result.pairing(sensor) is some(first)
       and replay.frames[later].new_result.pairing(sensor) is some(second) {
-    match replay.source {
-      :simulated(simulation) => stage.true_time_keeps_order(simulation, sensor, first, second)
-      :recorded(playback) => match sensor {
-        :position => hindsight.true_time_keeps_order(playback.position.timeline, first, second)
-        :lens => hindsight.true_time_keeps_order(playback.lens.timeline, first, second)
-      }
-    }
+    source.true_time_keeps_order(replay.source, sensor, first, second)
   }
 }

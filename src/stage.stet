@@ -184,6 +184,8 @@ pub type Stage {
 }
 
 pub fn Stage.new(plan: Take) -> Stage {
+  claim every sensor: Sensor { result.rate(sensor) == plan.setup(sensor).rate }
+
   Stage {
     delay: plan.delay,
     position: SimulatedSensor(plan, :position),
@@ -201,6 +203,7 @@ pub fn Stage.next_input(edit self, exposure: Duration) -> FrameInput {
   claim identical(@lens.delivered, old @lens.delivered + result.lenses)
   claim @position.is_caught_up(exposure + @delay) and @lens.is_caught_up(exposure + @delay)
   claim result.exposure == exposure and @delay == old @delay
+  claim every sensor: Sensor { @rate(sensor) == (old self).rate(sensor) }
 
   FrameInput {
     exposure,
@@ -214,6 +217,18 @@ pub fn Stage.true_time(self, sensor: Sensor, pairing: Pairing) -> Duration {
   match sensor {
     :position => @position.schedule.stage_time(pairing.progress())
     :lens => @lens.schedule.stage_time(pairing.progress())
+  }
+}
+
+// Returns the time between a sample's two readings, by their sensor's own clock.
+pub fn Stage.gap(self, sensor: Sensor, pairing: Pairing) -> Duration {
+  1s * (Int(pairing.second.number) - pairing.first.number) / @rate(sensor)
+}
+
+pub fn Stage.rate(self, sensor: Sensor) -> takes.Rate {
+  match sensor {
+    :position => @position.schedule.rate
+    :lens => @lens.schedule.rate
   }
 }
 

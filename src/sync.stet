@@ -35,12 +35,7 @@ pub fn is_in_sync(
 // There's no reset or dropout between the two readings.
 spec fn is_unbroken(replay: Replay, sensor: Sensor, pairing: camera.Pairing) -> Bool {
   steps = pairing.second.number - pairing.first.number
-  rate = if sensor is :position { replay.plan.position.rate } else { replay.plan.lens.rate }
-  is_short = match replay.source {
-    :simulated(_) => steps * 1000 < 251 * rate
-    :recorded(playback) => playback.gap(sensor, pairing) < 251ms
-  }
-
+  is_short = replay.source.has_short_gap(replay.plan, sensor, pairing)
   pairing.first.resets == pairing.second.resets and (steps <= 1 or (steps <= 3 and is_short))
 }
 
