@@ -20,11 +20,9 @@ pub fn find(positions: Timeline<Pose>, lenses: Timeline<Lens>, length: Length) -
 
 fn of_sensor<V>(timeline: Timeline<V>, sensor: Sensor, length: Length) -> List<Incident> {
   var found = List<Incident>()
-
-  // A recording doesn't say how far a clock jumped, so each is shown as a plain reset.
   for start in resets(timeline) {
     if 0s <= start < length {
-      found.push(Incident { sensor, start, fault: :reset_to_zero })
+      found.push(Incident { sensor, start, fault: :recorded_reset })
     }
   }
 

@@ -2,7 +2,7 @@
 import math { tau }
 import random
 import ./camera { FrameInput, Lens, Pairing, Pose, Reading, ReadingId, Sensor, full_weight }
-import ./takes { Incident, SensorSetup, Take }
+import ./takes { PlannedIncident, SensorSetup, Take }
 
 // The sensors are running before the first frame, which is exposed at 0s.
 const warm_up = 2s
@@ -30,8 +30,8 @@ type SimulatedSensor<V> {
   setup: SensorSetup,
   schedule: Schedule,
   rng: random.Rng,
-  upcoming: Deque<Incident>,
-  upcoming_stalls: Deque<Incident>,
+  upcoming: Deque<PlannedIncident>,
+  upcoming_stalls: Deque<PlannedIncident>,
   clock_shift: Duration,  // what its clock shows, less what it has counted
   next_id: ReadingId = ReadingId { number: 0, resets: 0 },
   silent_until: Duration = -warm_up,
@@ -142,12 +142,13 @@ fn SimulatedSensor.cross_cable(edit self, due: Duration) -> Duration {
   @last_arrival
 }
 
-fn SimulatedSensor.suffer(edit self, incident: Incident) {
+fn SimulatedSensor.suffer(edit self, incident: PlannedIncident) {
   match incident.fault {
     :dropout(_) => @silent_until = max(@silent_until, incident.end())
     :stall(_) => {}  // This is the cable's, and the sensor doesn't notice.
     :reset_to_zero => @reset_clock(-@schedule.counted_by(incident.start))
     :reset_by(jump) => @reset_clock(@clock_shift + jump)
+    :recorded_reset => panic("a planned incident is never a recorded reset")
   }
 }
 

@@ -101,7 +101,7 @@ test "a reading that arrives just as a frame is drawn goes to that frame, and to
 }
 
 // A plain model of the incidents. Without them or jitter, a reading arrives as it's taken.
-fn after_incidents(prompt: Reading<Lens>, incidents: [Incident]) -> (ReadingId, Duration)? {
+fn after_incidents(prompt: Reading<Lens>, incidents: [takes.Incident]) -> (ReadingId, Duration)? {
   taken = prompt.arrival
   if incidents.any(each => each.fault is :dropout(_) and each.start <= taken < each.end()) {
     return none

@@ -23,7 +23,7 @@ pub data Take {
   seed: Int = 1,
   position: SensorSetup = SensorSetup { rate: 250 },
   lens: SensorSetup = SensorSetup { rate: 100 },
-  incidents: List<Incident> = [],
+  incidents: List<PlannedIncident> = [],
   trims: List<Trim> = [],  // in the order of their lines
 }
 
@@ -36,7 +36,16 @@ pub type Span = Duration where 0s <= it <= 48h
 
 pub data SensorSetup { rate: Rate, drift_ppm: Drift = 0, jitter: Jitter = 0s, loss: Percent = 0 }
 pub data Incident { sensor: Sensor, start: Start, fault: Fault }
-pub type Fault = dropout(Span) | stall(Span) | reset_to_zero | reset_by(Jump)
+
+pub type Fault =
+  | dropout(Span)
+  | stall(Span)
+  | reset_to_zero
+  | reset_by(Jump)
+  | recorded_reset  // A recording doesn't say how far its clock jumped.
+
+// An incident that the simulation can act out.
+pub type PlannedIncident = Incident where it.fault is not :recorded_reset
 
 pub fn Take.setup(self, sensor: Sensor) -> SensorSetup {
   match sensor {
@@ -64,7 +73,7 @@ pub fn Take.frame_count(self) -> Size {
 pub fn Incident.end(self) -> Duration {
   match @fault {
     :dropout(length) | :stall(length) => @start + length
-    :reset_to_zero | :reset_by(_) => @start
+    :reset_to_zero | :reset_by(_) | :recorded_reset => @start
   }
 }
 
@@ -74,7 +83,7 @@ pub Incident is Shown {
     match @fault {
       :dropout(length) => "{@sensor.name} dropout at {@start} for {length}"
       :stall(length) => "{@sensor.name} stall at {@start} for {length}"
-      :reset_to_zero => "{@sensor.name} reset at {@start}"
+      :reset_to_zero | :recorded_reset => "{@sensor.name} reset at {@start}"
       :reset_by(jump) => "{@sensor.name} reset at {@start} by {jump}"
     }
   }

@@ -40,13 +40,13 @@ expect parse("lens stall at 12s for 300ms\nlength 20s").incidents
   == [Incident { sensor: :lens, start: 12s, fault: :stall(300ms) }]
 
 // Only a recording can have an incident that lasts 0s, or over 24h.
-type Describable = Incident where can_be_described(it)
+type Describable = PlannedIncident where can_be_described(it)
 
 fn can_be_described(incident: Incident) -> Bool {
   if incident.fault is :dropout(span) | :stall(span) { 0s < span <= 24h } else { true }
 }
 
-test "an incident reads back as it's shown" (incident: Incident) {
+test "an incident reads back as it's shown" (incident: PlannedIncident) {
   text = "length 24h\n{incident}"
   if not can_be_described(incident) {
     expect parse(text) fails BadLine { number: 2, problem: :bad_length }
