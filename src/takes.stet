@@ -109,55 +109,84 @@ pub table Problem | message: LogLine {
 
 pub data BadLine { number: Int, problem: Problem }
 
+// When a line's incident or trim starts, and the mistake that it is if the take has ended by then.
+data Timed { start: Start, if_late: Problem }
+
 // A take that's played from a recording says nothing about the sensors but their trims.
 pub fn parse(text: Str, is_recorded: Bool = false) -> Take {
-  var plan = Take {}, incident_lines = List<Int>(), trim_lines = List<Int>()
-  for index, line in text.replace("\r\n", "\n").replace("\r", "\n").lines() {
-    (content, _comment) = line.cut('#')
-    words = content.words().list()
-    if is_recorded and words is not ([] | ["length" | "fps" | "delay", ..] | [_, "trim", ..]) {
-      fail BadLine { number: index + 1, problem: :only_simulated }
+  var plan = Take {}, timed_lines = List<(Int, Timed)>()
+  for index, line in split_lines(text) {
+    number = index + 1
+    timed = plan.apply(words_of(line), is_recorded) catch problem {
+      fail BadLine { number, problem }
     }
 
-    plan.apply(words) catch problem { fail BadLine { number: index + 1, problem } }
-
-    incident_lines.grow_to(plan.incidents.size, index + 1)
-    trim_lines.grow_to(plan.trims.size, index + 1)
+    if timed is some(each) { timed_lines.push((number, each)) }
   }
 
   // This is checked last, because the length may be given after the incidents and the trims.
-  var late_lines = List<BadLine>()
-  if plan.incidents.find_where(incident => incident.start >= plan.length) is some(late) {
-    late_lines.push(BadLine { number: incident_lines[late], problem: :late_incident })
+  for (number, timed) in timed_lines {
+    if timed.start >= plan.length { fail BadLine { number, problem: timed.if_late } }
   }
-
-  if plan.trims.find_where(trim => trim.start >= plan.length) is some(late) {
-    late_lines.push(BadLine { number: trim_lines[late], problem: :late_trim })
-  }
-
-  if late_lines.min_by(line => line.number) is some(first) { fail first }
 
   plan
 }
 
-fn Take.apply(edit self, words: [Str]) {
+// A line ends in LF, CR LF or CR.
+fn split_lines(text: Str) -> List<Str> { text.lines().flat_map(line => line.split('\r').list()) }
+
+fn words_of(line: Str) -> List<Str> {
+  (content, _comment) = line.cut('#')
+  content.words().list()
+}
+
+// Returns the line's time, if it's an incident or a trim.
+fn Take.apply(edit self, words: [Str], is_recorded: Bool) -> Timed? {
   match words {
     [] => {}
-    ["length", word] => @length = read_length(word) else fail Problem.bad_length
-    ["fps", word] => @fps = read_fps(word) else fail Problem.bad_fps
-    ["delay", word] => @delay = read_delay(word) else fail Problem.bad_delay
+    ["length", ..] => @length = read_length(only_value(words)) else fail Problem.bad_length
+    ["fps", ..] => @fps = read_fps(only_value(words)) else fail Problem.bad_fps
+    ["delay", ..] => @delay = read_delay(only_value(words)) else fail Problem.bad_delay
+    [sensor, "trim", amount] => return @add_trim(sensor, "0s", amount)
+    [sensor, "trim", "at", start, "to", amount] => return @add_trim(sensor, start, amount)
+
+    // The rest are only for the simulation. A malformed trim is refused as it would be there.
+    _ if is_recorded and words is not [_, "trim", ..] => fail Problem.only_simulated
     ["seed", word] => @seed = word.to_int() else fail Problem.bad_seed
-    [sensor, "trim", amount] => @trims.push(read_trim(sensor, "0s", amount))
-    [sensor, "trim", "at", start, "to", amount] => @trims.push(read_trim(sensor, start, amount))
     ["position", name, word] => @position.set(name, word)
     ["lens", name, word] => @lens.set(name, word)
-    [sensor, kind, "at", start, ..] => @incidents.push(Incident {
-      sensor: Sensor.from_name(sensor) else fail Problem.unknown_line,
-      start: read_start(start) else fail Problem.bad_start,
-      fault: read_fault(kind, words[4..]),
-    })
+    [sensor, kind, "at", start, ..] => return @add_incident(sensor, start, kind, words[4..])
     else => fail Problem.unknown_line
   }
+
+  none
+}
+
+fn only_value(words: [Str]) -> Str {
+  [_name, value] = words else fail Problem.unknown_line
+  value
+}
+
+fn Take.add_trim(edit self, sensor: Str, start: Str, amount: Str) -> Timed {
+  trim = Trim {
+    sensor: Sensor.from_name(sensor) else fail Problem.unknown_line,
+    start: read_start(start) else fail Problem.bad_start,
+    amount: read_trim_amount(amount) else fail Problem.bad_trim,
+  }
+
+  @trims.push(trim)
+  Timed { start: trim.start, if_late: :late_trim }
+}
+
+fn Take.add_incident(edit self, sensor: Str, start: Str, kind: Str, details: [Str]) -> Timed {
+  incident = Incident {
+    sensor: Sensor.from_name(sensor) else fail Problem.unknown_line,
+    start: read_start(start) else fail Problem.bad_start,
+    fault: read_fault(kind, details),
+  }
+
+  @incidents.push(incident)
+  Timed { start: incident.start, if_late: :late_incident }
 }
 
 fn SensorSetup.set(edit self, name: Str, word: Str) {
@@ -167,14 +196,6 @@ fn SensorSetup.set(edit self, name: Str, word: Str) {
     "jitter" => @jitter = read_jitter(word) else fail Problem.bad_jitter
     "loss" => @loss = read_percent(word) else fail Problem.bad_loss
     else => fail Problem.unknown_line
-  }
-}
-
-fn read_trim(sensor: Str, start: Str, amount: Str) -> Trim {
-  Trim {
-    sensor: Sensor.from_name(sensor) else fail Problem.unknown_line,
-    start: read_start(start) else fail Problem.bad_start,
-    amount: read_trim_amount(amount) else fail Problem.bad_trim,
   }
 }
 

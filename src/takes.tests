@@ -156,6 +156,19 @@ test "a recorded take gives only its length, frame rate, delay and trims" {
   }
 }
 
+test "a malformed setting or trim has the same problem with a recording as without" {
+  (line, expected) = each(
+    ("length", Problem.unknown_line),
+    ("fps 25 30", :unknown_line),
+    ("delay 2s", :bad_delay),
+    ("lens trim", :unknown_line),
+    ("lens trim at 1s", :unknown_line),
+    ("lens trim at noon", :bad_start),
+  )
+  expect parse(line, is_recorded: each(false, true)) fails BadLine { number: 1, problem }
+    and problem == expected
+}
+
 expect Take {}.frame_count() == 240
 expect Take { length: 1us }.frame_count() == 1
 expect Take { length: 1h, fps: 23.976 }.frame_count() == 86_314
