@@ -2,9 +2,9 @@
 import unicode
 import ./camera { Sensor }
 import ./comparison
+import ./recovery
 import ./replay { Frame, Replay, Version }
 import ./scores { Score }
-import ./sync
 
 pub fn text(replay: Replay, tolerance: Duration, lists_frames: Bool) -> Text {
   // The table is made of the whole list, and is left out only on request or if it's empty.
@@ -69,7 +69,7 @@ fn readings_used(replay: Replay, frame: camera.FrameResult, sensor: Sensor) -> T
 }
 
 fn recovery_table(replay: Replay, tolerance: Duration) -> Text {
-  columns = Version.all.map(version => sync.recovery_times(replay, version, tolerance))
+  columns = Version.all.map(version => recovery.recovery_times(replay, version, tolerance))
   var rows: List<List<Text>> = [
     row("Time to regain sync, to within {tolerance}", Version.all, version => version.name),
   ]

@@ -92,7 +92,7 @@ test "on any take, each listed frame and each incident has its own results" (
 
   var incident_rows = small.plan().incidents.map(incident => "{incident}")
   for version in [Version.old, :new] {
-    for index, time in sync.recovery_times(replay, version, 20ms) {
+    for index, time in recovery.recovery_times(replay, version, 20ms) {
       incident_rows[index].add(" {time.map(ms) else "never"}")
     }
   }
