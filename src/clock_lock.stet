@@ -9,12 +9,21 @@ type Micros = Int
 // In a shorter stretch, 2 ms of jitter or arrivals that are rounded to 10 ms could hide a backlog.
 const shortest_stretch = 25ms.micros()
 
+// Over a stretch, the delay may fall by a tenth of its length. That leaves room for 2 ms of jitter
+// in the shortest stretch. The price is that a backlog which gains no more than a tenth gets by.
+const length_per_fall = 10
+
+// The delays may vary by a quarter of its length. They vary by the wait for a packet, so this makes
+// a stretch hold about four packets, and those 100 ms apart still lock within half a second. It
+// also catches a backlog that gains and then stalls again, so that its first and last delays match.
+const length_per_spread = 4
+
 // After a bad start, the readings have to keep pace for this long. Among the many short stretches
 // of an uneven backlog, one would pass by chance.
 const retry_stretch = 300ms.micros()
 
 // A stretch whose delays differ by more than this would take over half a second to keep pace.
-const widest_retry = 125ms.micros()
+const widest_retry = 500ms.micros() / length_per_spread
 
 // All that the lock needs to know of a reading.
 pub data Observation { stamp: Duration, arrival: Duration, follows_dropout: Bool = false }
@@ -55,9 +64,14 @@ pub fn ClockLock.observe(edit self, observation: Observation) {
   if @is_locked { return }
   @seen = proof_only(@seen + [observation])
 
+  // While its length is zero, it's still in the first packet. Each reading there has waited less
+  // than the one before, which would look like a backlog. So it starts again, until it begins with
+  // the packet's last reading.
   @whole.add(observation)
   if @whole.length == 0 { @whole = Stretch(observation) }
 
+  // A stall or a backlog can count against `whole` long after it's over, so this one leaves it
+  // behind.
   @retry.add(observation)
   if @retry.is_catching_up() or @retry.spread() > widest_retry { @retry = Stretch(observation) }
 
@@ -104,10 +118,12 @@ fn Stretch.add(edit self, observation: Observation) {
 fn Stretch.keeps_pace(self) -> Bool {
   claim result == is_on_pace(@seen)
 
-  @length >= shortest_stretch and not @is_catching_up() and @spread() <= @length / 4
+  @length >= shortest_stretch and not @is_catching_up() and @spread() <= @length / length_per_spread
 }
 
-fn Stretch.is_catching_up(self) -> Bool { @first.delay() - @last.delay() > @length / 10 }
+fn Stretch.is_catching_up(self) -> Bool {
+  @first.delay() - @last.delay() > @length / length_per_fall
+}
 
 fn Stretch.spread(self) -> Micros { @most_delay - @least_delay }
 
