@@ -11,11 +11,6 @@ pub fn differing_frames(replay: Replay, tolerance: Duration) -> List<Size> {
       == not (agree(replay, frame, :position, tolerance) and agree(replay, frame, :lens, tolerance))
   }
 
-  // Whatever the tolerance, a frame that's left out has the same marks and the same readings.
-  claim every number, frame in replay.frames {
-    result.has(number) or (is_paired_alike(frame, :position) and is_paired_alike(frame, :lens))
-  }
-
   var numbers = List<Size>()
   for number, frame in replay.frames {
     if differs(replay, frame, tolerance) { numbers.push(number) }
@@ -24,7 +19,8 @@ pub fn differing_frames(replay: Replay, tolerance: Duration) -> List<Size> {
   numbers
 }
 
-// This says what `sensor_differs` has to find, so the two mustn't share code.
+// This says what `sensor_differs` has to find, so the two mustn't share code. Whatever the
+// tolerance, it takes the same marks and the same readings.
 spec fn agree(replay: Replay, frame: Frame, sensor: Sensor, tolerance: Duration) -> Bool {
   is_paired_alike(frame, sensor)
     and if replay.true_time(frame, :old, sensor) is some(old_time)
