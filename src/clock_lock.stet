@@ -15,7 +15,7 @@ const length_per_fall = 10
 
 // The delays may vary by a quarter of its length. They vary by the wait for a packet, so this makes
 // a stretch hold about four packets, and those 100 ms apart still lock within half a second. It
-// also catches a backlog that gains and then stalls again, so that its first and last delays match.
+// can also catch a backlog that gains and then stalls, so that its first and last delays match.
 const length_per_spread = 4
 
 // After a bad start, the readings have to keep pace for this long. Among the many short stretches
