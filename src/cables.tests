@@ -1,6 +1,6 @@
 // Recordings of a sound sensor whose cable sends packets or has a backlog, and tests on them.
 import ./camera { Sensor }
-import ./logs { Line }
+import ./helpers/logs { Line }
 import ./replay { Replay }
 import ./takes { Take }
 

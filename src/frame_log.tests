@@ -1,4 +1,4 @@
-import ./logs
+import ./helpers/logs
 import ./stage
 import ./takes
 

@@ -1,4 +1,5 @@
-import ./logs { Event }
+import ./helpers/models
+import ./helpers/logs { Event }
 
 // Each line has a lens reading's RESETS, STAMP and ARRIVAL.
 fn lens_timeline(lines: [Str]) -> Timeline<camera.Lens> {
@@ -35,7 +36,7 @@ test "the furthest stamps and arrivals are exact" {
 
 test "on any recording, the times agree with a plain search" (events: List<Event>) {
   lines = logs.lines_of(:lens, events)
-  expect Timeline(logs.recording_of(lines).lenses).times == logs.plain_times(lines)
+  expect Timeline(logs.recording_of(lines).lenses).times == models.plain_times(lines)
 }
 
 test "a sample's time is between its readings' times, rounded down" {

@@ -1,4 +1,5 @@
-import ./logs { Event, Line }
+import ./helpers/models
+import ./helpers/logs { Event, Line }
 import ./recording
 
 fn shown(recorded: recording.Recording, length: Length) -> List<Text> {
@@ -89,16 +90,16 @@ data Row { start: Duration, sensor: Int, kind: Int, text: Text }
 
 // This follows README.md's table.
 fn plain_rows(sensor: Sensor, lines: [Line], length: Duration) -> List<Row> {
-  times = logs.plain_times(lines)
+  times = models.plain_times(lines)
   is_late = List.filled_by(lines.size, at => 1us * lines[at].arrival > times[at] + 100ms)
   var found = List<(Int, Duration, Duration)>()
   if lines.is_empty() { found.push((1, 0s, length)) }
   for at, time in times {
-    if at > 0 and logs.has_reset_between(lines, at - 1, at) { found.push((0, time, time)) }
+    if at > 0 and models.has_reset_between(lines, at - 1, at) { found.push((0, time, time)) }
     if at == 0 and time > 250ms { found.push((1, 0s, time)) }
     if at + 1 == lines.size {
       if time + 250ms < length { found.push((1, time, length)) }
-    } else if logs.has_dropout_between(lines, times, at, at + 1) {
+    } else if models.has_dropout_between(lines, times, at, at + 1) {
       found.push((1, time, times[at + 1]))
     }
 
@@ -152,7 +153,7 @@ test "whenever a sensor is silent or late during the take, a row says so" (
   shift: Shift,
 ) {
   lines = shifted(:lens, events, shift)
-  times = logs.plain_times(lines)
+  times = models.plain_times(lines)
   recorded = logs.recording_of(lines)
   rows = find(Timeline(recorded.positions), Timeline(recorded.lenses), 2s)
   for tick in 0..200 {

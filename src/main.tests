@@ -2,7 +2,7 @@
 import csv
 import server/scenarios { CommandResult, run_command }
 import ./cables { SoundSensor }
-import ./logs
+import ./helpers/logs
 
 const short_take = "length 2s\nfps 10\nlens reset at 1s\n"
 

@@ -1,4 +1,4 @@
-import ./logs { Event }
+import ./helpers/logs { Event }
 
 test "a reading that arrives just as a frame is drawn goes to that frame, and to no other" {
   var playback = Playback(logs.parse("lens,0,0,0,-9,50,3000\nlens,1,0,1,1.04,50,3000"), 40ms)

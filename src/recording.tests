@@ -1,4 +1,4 @@
-import ./logs { parse }
+import ./helpers/logs { parse }
 
 test "each field goes to its own place, and each line to its own sensor" {
   recorded = parse("""

@@ -1,5 +1,5 @@
-import ./dials { Dial }
-import ./mishaps { SmallTake }
+import ./helpers/models
+import ./helpers/small_takes { SmallTake, SmallTrim }
 
 fn streaks(pattern: Str) -> List<Size> { streak_starts(pattern.bytes.map(mark => mark == '#')) }
 
@@ -74,7 +74,7 @@ fn plain_in_sync(
     tracked = if version is :old { frame.old_result } else { frame.new_result }
     pairing = tracked.pairing(sensor) else return false
     steps = Int(pairing.second.number) - pairing.first.number
-    aim = dials.plain_aim(replay.plan.trims, sensor, frame.exposure)
+    aim = models.plain_aim(replay.plan.trims, sensor, frame.exposure)
     tracked.mark_of(sensor) is :measured
       and pairing.first.resets == pairing.second.resets
       and (steps == 1 or (steps <= 3 and 4 * steps <= replay.plan.setup(sensor).rate))
@@ -82,9 +82,9 @@ fn plain_in_sync(
   })
 }
 
-test "recovery times agree with a plain search" (small: SmallTake, turns: List<Dial>) {
+test "recovery times agree with a plain search" (small: SmallTake, trims: List<SmallTrim>) {
   set_time_limit(120s)
-  replay = Replay(each(dials.without_and_with(small, turns)))
+  replay = Replay(each(small.untrimmed_and_trimmed(trims)))
   for tolerance in [0s, 2ms, 50ms, 2s] {
     for version in Version.all {
       by_sensor = Sensor.all.map(sensor => plain_in_sync(replay, version, sensor, tolerance))
@@ -92,7 +92,7 @@ test "recovery times agree with a plain search" (small: SmallTake, turns: List<D
         in_sync = by_sensor[Int(incident.sensor)]
         for number, frame in replay.frames {
           is_streak = every at in number..number + 5 { in_sync.get(at) == true }
-          aim = dials.plain_aim(replay.plan.trims, incident.sensor, frame.exposure)
+          aim = models.plain_aim(replay.plan.trims, incident.sensor, frame.exposure)
           if aim >= incident.end() and is_streak { return some(aim - incident.end()) }
         }
 

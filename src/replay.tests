@@ -1,19 +1,19 @@
 // These tests judge the replacement by what really happened on the stage.
+import ./helpers/models
+import ./helpers/small_takes { SmallIncident, SmallTake, SmallTrim }
 import ./camera { Lens, Outcome, Pairing, Pose, Reading, Weight }
-import ./dials { Dial }
 import ./legacy { Legacy }
-import ./logs { Event }
-import ./mishaps { Mishap, SmallTake }
+import ./helpers/logs { Event }
 import ./takes { SensorSetup }
 
 test "no take makes it go back in time, or blend across a reset" (
   any_take: Take,
-  mishaps: List<Mishap>,
-  turns: List<Dial>,
+  small_incidents: List<SmallIncident>,
+  trims: List<SmallTrim>,
 ) {
   set_time_limit(120s)
-  plan = Take { ..any_take, length: 3s, incidents: mishaps.map(mishap => mishap.incident()) }
-  replay = Replay(each(plan, dials.trimmed(plan, turns)))
+  plan = Take { ..any_take, length: 3s, incidents: small_incidents.map(each => each.incident()) }
+  replay = Replay(each(plan, small_takes.with_trims(plan, trims)))
   for sensor in Sensor.all {
     expect replay.frames.filter_map(frame => replay.true_time(frame, :new, sensor)).is_sorted()
 
@@ -46,7 +46,7 @@ fn is_settling(incidents: [Incident], time: Duration) -> Bool {
 test "it's accurate whenever it says measured, and says so away from trouble" (
   seed: Int,
   drift_ppm: takes.Drift,
-  mishaps: List<Mishap>,
+  small_incidents: List<SmallIncident>,
 ) {
   set_time_limit(120s)
   plan = Take {
@@ -55,7 +55,7 @@ test "it's accurate whenever it says measured, and says so away from trouble" (
     seed,
     position: SensorSetup { rate: 250, drift_ppm, jitter: 2ms },
     lens: SensorSetup { rate: 100, drift_ppm: -drift_ppm, jitter: 2ms },
-    incidents: mishaps.map(mishap => mishap.incident()),
+    incidents: small_incidents.map(each => each.incident()),
   }
 
   replay = Replay(plan)
@@ -156,10 +156,10 @@ fn expect_made_from<V: Equal + Copy + Shown>(
 
 test "on any take, both blend readings that have arrived, and in the same way" (
   small: SmallTake,
-  turns: List<Dial>,
+  trims: List<SmallTrim>,
 ) {
   set_time_limit(120s)
-  replay = Replay(each(dials.without_and_with(small, turns)))
+  replay = Replay(each(small.untrimmed_and_trimmed(trims)))
   var second_stage = Stage(replay.plan)
   var positions = List<Reading<Pose>>(), lenses = List<Reading<Lens>>()
   for frame in replay.frames {
@@ -249,7 +249,7 @@ fn expect_accuracy(plan: Take) -> Int {
       input = second_stage.next_input(frame.exposure)
       arrivals += new_arrivals(second_stage, input, sensor)
       is_measured = frame.new_result.mark_of(sensor) is :measured
-      aim = dials.plain_aim(plan.trims, sensor, frame.exposure)
+      aim = models.plain_aim(plan.trims, sensor, frame.exposure)
       advance = aim - furthest_aim
       furthest_aim = max(furthest_aim, aim)
 
@@ -278,10 +278,10 @@ fn expect_accuracy(plan: Take) -> Int {
 
 test "at any drift, delay, jitter and loss, it's accurate, and measures what it can" (
   small: SmallTake,
-  turns: List<Dial>,
+  trims: List<SmallTrim>,
 ) {
   set_time_limit(120s)
-  _ = expect_accuracy(each(dials.without_and_with(small, turns)))
+  _ = expect_accuracy(each(small.untrimmed_and_trimmed(trims)))
 }
 
 // Generated losses and jitter are mostly too heavy to leave much to measure.
@@ -292,10 +292,10 @@ test "it's the same where the jitter and the loss are light" (
   small: SmallTake,
   jitter: LightJitter,
   loss: LightLoss,
-  turns: List<Dial>,
+  trims: List<SmallTrim>,
 ) {
   set_time_limit(120s)
-  plan = each(dials.without_and_with(small, turns))
+  plan = each(small.untrimmed_and_trimmed(trims))
   _ = expect_accuracy(Take {
     ..plan,
     position: SensorSetup { ..plan.position, jitter, loss },
@@ -320,10 +320,10 @@ fn recorded_line<V>(sensor: Sensor, reading: Reading<V>, values: [F64]) -> Text 
 
 test "a simulated take's readings give the same results as a recording" (
   small: SmallTake,
-  turns: List<Dial>,
+  trims: List<SmallTrim>,
 ) {
   set_time_limit(120s)
-  plan = each(dials.without_and_with(small, turns))
+  plan = each(small.untrimmed_and_trimmed(trims))
   var stage = Stage(plan), text = ""
 
   // This runs on past the take's end, as a real log would.
@@ -361,11 +361,11 @@ test "no frame depends on a reading that arrives after it's drawn" (
   delay: takes.Delay,
   position_events: List<Event>,
   lens_events: List<Event>,
-  turns: List<Dial>,
+  trims: List<SmallTrim>,
 ) {
   set_time_limit(120s)
   untrimmed = Take { length: 1s, fps: 25, delay }
-  plan = each(untrimmed, dials.trimmed(untrimmed, turns))
+  plan = each(untrimmed, small_takes.with_trims(untrimmed, trims))
   lines = logs.lines_of(:position, position_events) + logs.lines_of(:lens, lens_events)
   for number, frame in Replay(plan, logs.recording_of(lines)).frames {
     arrived = lines.filter(line => 1us * line.arrival <= frame.exposure + delay)
@@ -377,21 +377,21 @@ test "no recording makes it go back, or blend across a reset or a dropout" (
   delay: takes.Delay,
   sensor: Sensor,
   events: List<Event>,
-  turns: List<Dial>,
+  trims: List<SmallTrim>,
 ) {
   set_time_limit(120s)
   lines = logs.lines_of(sensor, events)
-  times = logs.plain_times(lines)
+  times = models.plain_times(lines)
   plan = Take { length: 3s, fps: 100, delay }
-  replay = Replay(each(plan, dials.trimmed(plan, turns)), logs.recording_of(lines))
+  replay = Replay(each(plan, small_takes.with_trims(plan, trims)), logs.recording_of(lines))
   expect replay.frames.filter_map(frame => replay.true_time(frame, :new, sensor)).is_sorted()
   for frame in replay.frames {
     for version in Version.all {
       pairing = frame.result_of(version).pairing(sensor) else continue
       first = lines.find_where(line => line.number == pairing.first.number) else panic("unknown")
       second = lines.find_where(line => line.number == pairing.second.number) else panic("unknown")
-      has_reset = logs.has_reset_between(lines, first, second)
-      has_dropout = logs.has_dropout_between(lines, times, first, second)
+      has_reset = models.has_reset_between(lines, first, second)
+      has_dropout = models.has_dropout_between(lines, times, first, second)
       expect version == :old or not (has_reset or has_dropout)
 
       // The report judges both trackers' samples by these.
@@ -403,24 +403,24 @@ test "no recording makes it go back, or blend across a reset or a dropout" (
   }
 }
 
-test "trims of 0s change no frame" (small: SmallTake, turns: List<Dial>) {
+test "trims of 0s change no frame" (small: SmallTake, trims: List<SmallTrim>) {
   set_time_limit(120s)
-  zeros = turns.map(dial => Dial { ..dial, amount: :fine(0) })
-  expect Replay(dials.trimmed(small.plan(), zeros)).frames == Replay(small.plan()).frames
+  zeros = trims.map(trim => SmallTrim { ..trim, amount: :fine(0) })
+  expect Replay(small_takes.with_trims(small.plan(), zeros)).frames == Replay(small.plan()).frames
 }
 
 test "one more trim changes neither the other sensor's samples nor an earlier frame" (
   small: SmallTake,
-  above: List<Dial>,
-  added: Dial,
-  below: List<Dial>,
+  above: List<SmallTrim>,
+  added: SmallTrim,
+  below: List<SmallTrim>,
   events: List<Event>,
 ) {
   set_time_limit(120s)
   lines = logs.lines_of(:position, events) + logs.lines_of(:lens, events.reversed())
   recorded = each(none, some(logs.recording_of(lines)))
-  before = Replay(dials.trimmed(small.plan(), above + below), recorded)
-  after = Replay(dials.trimmed(small.plan(), above + [added] + below), recorded)
+  before = Replay(small_takes.with_trims(small.plan(), above + below), recorded)
+  after = Replay(small_takes.with_trims(small.plan(), above + [added] + below), recorded)
   expect after.incidents == before.incidents
   for number, frame in after.frames {
     if frame.exposure < added.trim().start { expect frame == before.frames[number] }

@@ -1,5 +1,5 @@
-import ./dials { Dial }
-import ./mishaps { SmallTake }
+import ./helpers/models
+import ./helpers/small_takes { SmallTake, SmallTrim }
 import ./takes
 
 fn report(description: Str) -> Text {
@@ -65,7 +65,7 @@ fn plain_result(replay: Replay, exposure: Duration, tracked: camera.FrameResult)
       words.add(" across dropout")
     }
 
-    aim = dials.plain_aim(replay.plan.trims, sensor, exposure)
+    aim = models.plain_aim(replay.plan.trims, sensor, exposure)
     words.add(" {signed_ms(replay.source.true_time(sensor, pairing) - aim)}")
   }
 
@@ -74,10 +74,10 @@ fn plain_result(replay: Replay, exposure: Duration, tracked: camera.FrameResult)
 
 test "on any take, each listed frame and each incident has its own results" (
   small: SmallTake,
-  turns: List<Dial>,
+  trims: List<SmallTrim>,
 ) {
   set_time_limit(120s)
-  replay = Replay(each(dials.without_and_with(small, turns)))
+  replay = Replay(each(small.untrimmed_and_trimmed(trims)))
   printed = text(replay, 20ms, lists_frames: true)
 
   var frame_rows = List<Text>()

@@ -1,6 +1,6 @@
+import ./helpers/models
+import ./helpers/small_takes { SmallTake, SmallTrim }
 import ./camera { FrameResult, Lens, ReadingId, Sample }
-import ./dials { Dial }
-import ./mishaps { SmallTake }
 import ./takes
 
 fn score(description: Str, version: Version) -> Score {
@@ -91,7 +91,7 @@ fn plain_score(replay: Replay, version: Version, tolerance: Duration) -> Score {
   for number, tracked in results {
     for sensor in [Sensor.position, :lens] {
       if tracked.mark_of(sensor) is :measured and tracked.pairing(sensor) is some(pairing) {
-        aim = dials.plain_aim(replay.plan.trims, sensor, replay.plan.exposure(number))
+        aim = models.plain_aim(replay.plan.trims, sensor, replay.plan.exposure(number))
         errors.push((replay.source.true_time(sensor, pairing) - aim).abs())
       }
     }
@@ -123,9 +123,9 @@ fn plain_score(replay: Replay, version: Version, tolerance: Duration) -> Score {
   }
 }
 
-test "on any take, the totals agree with a plain count" (small: SmallTake, turns: List<Dial>) {
+test "on any take, the totals agree with a plain count" (small: SmallTake, trims: List<SmallTrim>) {
   set_time_limit(120s)
-  replay = Replay(each(dials.without_and_with(small, turns)))
+  replay = Replay(each(small.untrimmed_and_trimmed(trims)))
   for version in Version.all {
     expect Score(replay, version, 20ms) == plain_score(replay, version, 20ms)
   }

@@ -1,4 +1,4 @@
-import ./mishaps { Mishap, SlowRate }
+import ./helpers/small_takes { SlowRate, SmallIncident }
 
 // Returns all the lens readings that arrive by the end of the take.
 fn lens_readings(description: Str) -> List<Reading<Lens>> {
@@ -124,7 +124,7 @@ test "each frame gets the readings, and the counts of resets, that a plain model
   rate: SlowRate,
   drift_ppm: takes.Drift,
   loss: takes.Percent,
-  troubles: List<Mishap>,
+  small_incidents: List<SmallIncident>,
 ) {
   calm = Take {
     length: 4s,
@@ -135,7 +135,7 @@ test "each frame gets the readings, and the counts of resets, that a plain model
     lens: SensorSetup { rate, drift_ppm, loss },
   }
 
-  plan = Take { ..calm, incidents: troubles.map(mishap => mishap.incident()) }
+  plan = Take { ..calm, incidents: small_incidents.map(each => each.incident()) }
   incidents = plan.incidents.filter(each => each.sensor == :lens)
   var calm_stage = Stage(calm), stage = Stage(plan), last_drawn = -1h
   expected = calm_stage.next_input(plan.length).lenses

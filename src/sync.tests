@@ -1,5 +1,5 @@
+import ./helpers/small_takes { SmallIncident }
 import ./camera { Pairing }
-import ./mishaps { Mishap }
 import ./takes { SensorSetup, Take }
 
 // At these rates, a dropout can last a long time and lose only a reading or two.
@@ -9,10 +9,10 @@ test "a sample that was made up across a long dropout never passes for a good on
   seed: Int,
   rate: VerySlowRate,
   drift_ppm: takes.Drift,
-  troubles: List<Mishap>,
+  small_incidents: List<SmallIncident>,
 ) {
   setup = SensorSetup { rate, drift_ppm }
-  incidents = troubles.map(mishap => mishap.incident())
+  incidents = small_incidents.map(each => each.incident())
   replay = Replay(Take { length: 5s, delay: 1s, seed, position: setup, lens: setup, incidents })
   for dropout in incidents.filter(each => each.fault is :dropout(length) and length > 250ms) {
     sensor = dropout.sensor

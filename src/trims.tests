@@ -1,4 +1,5 @@
-import ./dials { Dial }
+import ./helpers/models
+import ./helpers/small_takes { SmallTrim }
 
 test "a trim applies from its time until that sensor's next, and a later line wins a tie" {
   plan = takes.parse("""
@@ -14,10 +15,10 @@ test "a trim applies from its time until that sensor's next, and a later line wi
   expect schedule.aims(3s) == Aims { position: 4s, lens: 3s }
 }
 
-test "the aims agree with a plain search" (turns: List<Dial>, sensor: Sensor) {
-  trims = turns.map(dial => dial.trim())
+test "the aims agree with a plain search" (small_trims: List<SmallTrim>, sensor: Sensor) {
+  trims = small_trims.map(each => each.trim())
   schedule = TrimSchedule(trims)
   for number in 0..80 {
-    expect schedule.aims(40ms * number).of(sensor) == dials.plain_aim(trims, sensor, 40ms * number)
+    expect schedule.aims(40ms * number).of(sensor) == models.plain_aim(trims, sensor, 40ms * number)
   }
 }

@@ -1,6 +1,6 @@
 // Recordings for tests, written out or generated.
-import ./camera { Sensor }
-import ./recording { Recording }
+import ../camera { Sensor }
+import ../recording { Recording }
 
 pub fn parse(text: Str) -> Recording {
   var recorded = Recording()
@@ -74,39 +74,4 @@ pub fn lines_of(sensor: Sensor, events: [Event]) -> List<Line> {
   }
 
   lines
-}
-
-// The rest of this file is a plain model of README.md's rules for one sensor's lines.
-
-pub fn has_reset_between(lines: [Line], first: Int, second: Int) -> Bool {
-  any at in min(first, second)..max(first, second) {
-    lines[at + 1].resets > lines[at].resets or lines[at + 1].stamp <= lines[at].stamp
-  }
-}
-
-pub fn plain_times(lines: [Line]) -> List<Duration> {
-  var times = List<Duration>()
-  for at, line in lines {
-    var least = line.arrival
-    for other_at, other in lines {
-      d = line.stamp - other.stamp
-      limit = other.arrival + d + d.abs() / 1000
-      if limit < least and not has_reset_between(lines, at, other_at) { least = limit }
-    }
-
-    times.push(1us * least)
-  }
-
-  List.filled_by(times.size, at => times[at..].min() else panic("it has its own"))
-}
-
-pub fn has_dropout_between(lines: [Line], times: [Duration], first: Int, second: Int) -> Bool {
-  lost = lines[second].number - lines[first].number - 1
-  gap = if has_reset_between(lines, first, second) {
-    times[second] - times[first]
-  } else {
-    1us * (lines[second].stamp - lines[first].stamp)
-  }
-
-  lost >= 3 or (lost >= 1 and gap >= 251ms)
 }
