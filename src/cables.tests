@@ -22,8 +22,8 @@ pub fn SoundSensor.lines(self, arrivals: [Duration]) -> List<Line> {
   var lines = List<Line>()
   for number, taken in @times() {
     (resets, counted) = if taken < @reset { (0, taken + 100s) } else { (1, taken - @reset) }
-    stamp = (counted + counted * @drift_ppm / 1_000_000).micros()
-    lines.push(Line { sensor: @sensor, number, resets, stamp, arrival: arrivals[number].micros() })
+    stamp = counted + counted * @drift_ppm / 1_000_000
+    lines.push(Line { sensor: @sensor, number, resets, stamp, arrival: arrivals[number] })
   }
 
   lines

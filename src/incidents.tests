@@ -1,81 +1,88 @@
+import ./helpers/logs { Fields, Line }
 import ./helpers/models
-import ./helpers/logs { Event, Line }
-import ./recording
+import ./helpers/sensor_events { SensorEvent, lines_after }
 
-fn shown(recorded: recording.Recording, length: Length) -> List<Text> {
+fn rows_of(lines: [Line], length: Length) -> List<Text> {
+  recorded = logs.recording_of(lines)
   find(Timeline(recorded.positions), Timeline(recorded.lenses), length).map(each => "{each}")
 }
 
-// Each line has a lens reading's NUMBER, RESETS, STAMP and ARRIVAL. The position has no readings,
-// so its one row is left out.
-fn of_lens(lines: [Str], length: Length = 10s) -> List<Text> {
-  rows = shown(logs.parse(lines.map(line => "lens,{line},50,3000").join("\n")), length)
+// The position has no readings, so its one row is left out.
+fn lens_rows(lines: [Fields], length: Length = 10s) -> List<Text> {
+  rows = rows_of(logs.lines_of(:lens, lines), length)
   expect rows[0] == "position dropout at 0s for {length}"
   copy rows[1..]
 }
 
 test "a dropout is three lost readings, or any in a gap of over 250 whole milliseconds" {
-  expect of_lens(["0,0,0,0", "3,0,0.250999,0.250999", "4,0,5,5"], length: 5s) == []
-  expect of_lens(["0,0,0,0", "2,0,0.251,0.251"], length: 500ms) == ["lens dropout at 0s for 251ms"]
-  expect of_lens(["0,0,0,0", "4,0,0.04,0.04"], length: 250ms) == ["lens dropout at 0s for 40ms"]
+  expect lens_rows([(0, 0, 0s, 0s), (3, 0, 250.999ms, 250.999ms), (4, 0, 5s, 5s)], length: 5s) == []
+  expect lens_rows([(0, 0, 0s, 0s), (2, 0, 251ms, 251ms)], length: 500ms)
+    == ["lens dropout at 0s for 251ms"]
+  expect lens_rows([(0, 0, 0s, 0s), (4, 0, 40ms, 40ms)], length: 250ms)
+    == ["lens dropout at 0s for 40ms"]
 }
 
 test "across a reset, the gap is by the times" {
-  expect of_lens(["0,0,0,0", "2,1,60,0.1"], length: 250ms) == ["lens reset at 100ms"]
-  expect of_lens(["0,0,0,0", "2,0,0,1"], length: 1250ms)
+  expect lens_rows([(0, 0, 0s, 0s), (2, 1, 60s, 100ms)], length: 250ms) == ["lens reset at 100ms"]
+  expect lens_rows([(0, 0, 0s, 0s), (2, 0, 0s, 1s)], length: 1250ms)
     == ["lens dropout at 0s for 1s", "lens reset at 1s"]
 }
 
 test "a dropout may take no time, or two days" {
-  expect of_lens(["0,0,0,1", "9,1,0,1"], length: 1250ms)
+  expect lens_rows([(0, 0, 0s, 1s), (9, 1, 0s, 1s)], length: 1250ms)
     == ["lens dropout at 0s for 1s", "lens reset at 1s", "lens dropout at 1s for 0s"]
-  expect of_lens(["0,0,0,0", "9,1,0,172800"]) == ["lens dropout at 0s for 172800s"]
+  expect lens_rows([(0, 0, 0s, 0s), (9, 1, 0s, 172_800s)]) == ["lens dropout at 0s for 172800s"]
 }
 
 test "a silence of over 250 ms at either end of the take is a dropout" {
-  expect of_lens(["0,0,0,0.25"], length: 500ms) == []
-  expect of_lens(["0,0,0,0.250001"], length: 500ms) == ["lens dropout at 0s for 250.001ms"]
-  expect of_lens(["0,0,0,0.249999"], length: 500ms) == ["lens dropout at 249.999ms for 250.001ms"]
+  expect lens_rows([(0, 0, 0s, 250ms)], length: 500ms) == []
+  expect lens_rows([(0, 0, 0s, 250.001ms)], length: 500ms) == ["lens dropout at 0s for 250.001ms"]
+  expect lens_rows([(0, 0, 0s, 249.999ms)], length: 500ms)
+    == ["lens dropout at 249.999ms for 250.001ms"]
 }
 
 test "a log that misses the take has one dropout" {
-  expect of_lens([], length: 1us) == ["lens dropout at 0s for {1us}"]
-  expect of_lens(["0,0,0,-172800"]) == ["lens dropout at 0s for 10s"]
-  expect of_lens(["0,0,0,172800"]) == ["lens dropout at 0s for 172800s"]
+  expect lens_rows([], length: 1us) == ["lens dropout at 0s for {1us}"]
+  expect lens_rows([(0, 0, 0s, -172_800s)]) == ["lens dropout at 0s for 10s"]
+  expect lens_rows([(0, 0, 0s, 172_800s)]) == ["lens dropout at 0s for 172800s"]
 }
 
 test "a stall's readings are over 100 ms late" {
-  expect of_lens(["0,0,0,0", "1,0,1,1.101"], length: 1250ms) == []
-  expect of_lens(["0,0,0,0", "1,0,1,1.101001"], length: 1250ms)
+  expect lens_rows([(0, 0, 0s, 0s), (1, 0, 1s, 1.101s)], length: 1250ms) == []
+  expect lens_rows([(0, 0, 0s, 0s), (1, 0, 1s, 1.101001s)], length: 1250ms)
     == ["lens stall at 1.001s for 100.001ms"]
 }
 
 test "only a reading that isn't late ends a stall" {
-  lines = ["0,0,0,0", "1,0,1,3", "9,0,2,3", "10,1,0,3", "11,1,1,3", "12,1,2,5"]
-  expect of_lens(lines).filter(row => row.contains("stall"))
+  lines = [
+    (0, 0, 0s, 0s),
+    (1, 0, 1s, 3s),
+    (9, 0, 2s, 3s),
+    (10, 1, 0s, 3s),
+    (11, 1, 1s, 3s),
+    (12, 1, 2s, 5s),
+  ]
+  expect lens_rows(lines).filter(row => row.contains("stall"))
     == ["lens stall at 1.001s for 1.999s", "lens stall at 4.001s for 999ms"]
 }
 
 test "an incident that reaches into the take is shown from zero, and a later one is left out" {
-  lines = ["0,0,0,-0.000001", "9,1,0,1", "10,2,0,2"]
-  expect of_lens(lines, length: 2s) == ["lens dropout at 0s for 1s", "lens reset at 1s"]
-  expect of_lens(lines, length: 2s + 1us)
+  lines = [(0, 0, 0s, -1us), (9, 1, 0s, 1s), (10, 2, 0s, 2s)]
+  expect lens_rows(lines, length: 2s) == ["lens dropout at 0s for 1s", "lens reset at 1s"]
+  expect lens_rows(lines, length: 2s + 1us)
     == ["lens dropout at 0s for 1s", "lens reset at 1s", "lens reset at 2s"]
-  expect of_lens(["0,0,0,-2", "1,0,1,1", "2,0,3,1"], length: 1s) == ["lens stall at 0s for 1s"]
+  expect lens_rows([(0, 0, 0s, -2s), (1, 0, 1s, 1s), (2, 0, 3s, 1s)], length: 1s)
+    == ["lens stall at 0s for 1s"]
 }
 
 test "an incident that's over by zero is left out" {
-  expect of_lens(["0,0,0,-1", "9,0,1,0"], length: 250ms) == []
-  expect of_lens(["0,0,0,-2", "1,0,1,0", "2,0,2,0"], length: 250ms) == []
+  expect lens_rows([(0, 0, 0s, -1s), (9, 0, 1s, 0s)], length: 250ms) == []
+  expect lens_rows([(0, 0, 0s, -2s), (1, 0, 1s, 0s), (2, 0, 2s, 0s)], length: 250ms) == []
 }
 
-test "those that start together have position first, and then resets, dropouts and stalls" {
-  var text = ""
-  for (sensor, values) in [("lens", "50,3000"), ("position", "0,0,0,0,0,0")] {
-    for timing in ["0,0,0,0", "1,1,0,2", "9,1,1,2"] { text.add("{sensor},{timing},{values}\n") }
-  }
-
-  expect shown(logs.parse(text), 2s) == [
+test "incidents that start together have position first, and then resets, dropouts and stalls" {
+  fields = [(0, 0, 0s, 0s), (1, 1, 0s, 2s), (9, 1, 1s, 2s)]
+  expect rows_of(logs.lines_of(:lens, fields) + logs.lines_of(:position, fields), 2s) == [
     "position reset at 1.001s",
     "position dropout at 1.001s for 999ms",
     "position stall at 1.001s for 999ms",
@@ -91,7 +98,7 @@ data Row { start: Duration, sensor: Int, kind: Int, text: Text }
 // This follows README.md's table.
 fn plain_rows(sensor: Sensor, lines: [Line], length: Duration) -> List<Row> {
   times = models.plain_times(lines)
-  is_late = List.filled_by(lines.size, at => 1us * lines[at].arrival > times[at] + 100ms)
+  is_late = List.filled_by(lines.size, at => lines[at].arrival > times[at] + 100ms)
   var found = List<(Int, Duration, Duration)>()
   if lines.is_empty() { found.push((1, 0s, length)) }
   for at, time in times {
@@ -105,7 +112,7 @@ fn plain_rows(sensor: Sensor, lines: [Line], length: Duration) -> List<Row> {
 
     if is_late[at] and is_late.get(at - 1) != true {
       count = is_late[at..].find(false) else lines.size - at
-      found.push((2, time, 1us * lines[at + count - 1].arrival))
+      found.push((2, time, lines[at + count - 1].arrival))
     }
   }
 
@@ -126,18 +133,18 @@ fn plain_rows(sensor: Sensor, lines: [Line], length: Duration) -> List<Row> {
 }
 
 // A log may begin before the take, in it or after it.
-type Shift = Int where -150 <= it <= 250
+type ShiftHundredths = Int where -150 <= it <= 250
 
-fn shifted(sensor: Sensor, events: [Event], hundredths: Shift) -> List<Line> {
-  logs.lines_of(sensor, events)
-    .map(line => Line { ..line, arrival: line.arrival + 10_000 * hundredths })
+fn shifted(sensor: Sensor, events: [SensorEvent], hundredths: ShiftHundredths) -> List<Line> {
+  lines_after(sensor, events)
+    .map(line => Line { ..line, arrival: line.arrival + 10ms * hundredths })
 }
 
 test "on any recording, the incidents agree with a plain search" (
-  position_events: List<Event>,
-  lens_events: List<Event>,
-  position_shift: Shift,
-  lens_shift: Shift,
+  position_events: List<SensorEvent>,
+  lens_events: List<SensorEvent>,
+  position_shift: ShiftHundredths,
+  lens_shift: ShiftHundredths,
 ) {
   is_shifted = each(false, true)
   positions = shifted(:position, position_events, if is_shifted { position_shift } else { 0 })
@@ -145,12 +152,12 @@ test "on any recording, the incidents agree with a plain search" (
   expected = (plain_rows(:position, positions, 2s) + plain_rows(:lens, lenses, 2s)).sorted_by(
     row => (row.start, row.sensor, row.kind)
   )
-  expect shown(logs.recording_of(lenses + positions), 2s) == expected.map(row => row.text)
+  expect rows_of(lenses + positions, 2s) == expected.map(row => row.text)
 }
 
 test "whenever a sensor is silent or late during the take, a row says so" (
-  events: List<Event>,
-  shift: Shift,
+  events: List<SensorEvent>,
+  shift: ShiftHundredths,
 ) {
   lines = shifted(:lens, events, shift)
   times = models.plain_times(lines)
@@ -171,9 +178,7 @@ test "whenever a sensor is silent or late during the take, a row says so" (
     }
 
     for at, line in lines {
-      if times[at] + 100ms < now < 1us * line.arrival {
-        expect faults.any(fault => fault is :stall(_))
-      }
+      if times[at] + 100ms < now < line.arrival { expect faults.any(fault => fault is :stall(_)) }
     }
   }
 }

@@ -2,7 +2,7 @@
 import csv
 import server/scenarios { CommandResult, run_command }
 import ./cables { SoundSensor }
-import ./helpers/logs
+import ./helpers/logs { evenly_spaced }
 
 const short_take = "length 2s\nfps 10\nlens reset at 1s\n"
 
@@ -229,32 +229,10 @@ test "a take that describes the sensors can't be played from a recording" with s
   )
 }
 
-// Returns a sensor's lines for these numbers, which are taken 40 ms apart. The stamp and the
-// arrival are the first one's, in milliseconds, and none arrives before the stall's end.
-fn steady(
-  sensor: Str,
-  from: Int,
-  to: Int,
-  stamp: Int,
-  arrival: Int,
-  resets: Int = 0,
-  stalled_until: Int = -1000,
-) -> Text {
-  values = if sensor == "lens" { "50,3000" } else { "0,0,1700,0,0,0" }
-  var lines = ""
-  for number in from..=to {
-    passed = 40 * (number - from)
-    arrived = max(arrival + passed, stalled_until)
-    lines.add("{sensor},{number},{resets},{stamp + passed}e-3,{arrived}e-3,{values}\n")
-  }
-
-  lines
-}
-
 test "a recording's counted reset is listed, and the old tracker blends across it" with scenarios {
-  readings = steady("position", 0, 11, stamp: 100_000, arrival: -10)
-    + steady("lens", 0, 2, stamp: 7000, arrival: -20)
-    + steady("lens", 3, 12, stamp: 7240, arrival: 100, resets: 1)
+  lines = evenly_spaced(:position, 0, 11, stamp: 100s, arrival: -10ms)
+    + evenly_spaced(:lens, 0, 2, stamp: 7s, arrival: -20ms)
+    + evenly_spaced(:lens, 3, 12, stamp: 7.24s, arrival: 100ms, resets: 1)
   stdout = """
     Frames that differ: 8 of 10
 
@@ -290,13 +268,15 @@ test "a recording's counted reset is listed, and the old tracker blends across i
     worst measured error      113.9ms  0.0ms
 
     """
-  expect_played("", "length 400ms\nfps 25\ndelay 40ms\n", readings, CommandResult { stdout })
+  expect_played("", "length 400ms\nfps 25\ndelay 40ms\n", logs.text_of(lines), CommandResult {
+    stdout,
+  })
 }
 
 test "a stamp that goes back is a reset in the report too" with scenarios {
-  readings = steady("position", 0, 11, stamp: 100_000, arrival: -10)
-    + steady("lens", 0, 2, stamp: 7000, arrival: -20)
-    + steady("lens", 3, 12, stamp: 0, arrival: 100)
+  lines = evenly_spaced(:position, 0, 11, stamp: 100s, arrival: -10ms)
+    + evenly_spaced(:lens, 0, 2, stamp: 7s, arrival: -20ms)
+    + evenly_spaced(:lens, 3, 12, stamp: 0s, arrival: 100ms)
   stdout = """
     Frames that differ: 7 of 10
 
@@ -314,17 +294,20 @@ test "a stamp that goes back is a reset in the report too" with scenarios {
     worst measured error      0.0ms  0.0ms
 
     """
-  expect_played("--summary", "length 400ms\nfps 25\ndelay 40ms\n", readings, CommandResult {
-    stdout,
-  })
+  expect_played(
+    "--summary",
+    "length 400ms\nfps 25\ndelay 40ms\n",
+    logs.text_of(lines),
+    CommandResult { stdout },
+  )
 }
 
 test "a recording's dropout and stall each have a row" with scenarios {
-  readings = steady("position", 0, 2, stamp: 100_000, arrival: -20)
-    + steady("position", 6, 8, stamp: 100_240, arrival: 220)
-    + steady("position", 11, 23, stamp: 100_440, arrival: 420)
-    + steady("lens", 0, 1, stamp: 7000, arrival: -20)
-    + steady("lens", 2, 23, stamp: 7080, arrival: 60, stalled_until: 260)
+  lines = evenly_spaced(:position, 0, 2, stamp: 100s, arrival: -20ms)
+    + evenly_spaced(:position, 6, 8, stamp: 100.24s, arrival: 220ms)
+    + evenly_spaced(:position, 11, 23, stamp: 100.44s, arrival: 420ms)
+    + evenly_spaced(:lens, 0, 1, stamp: 7s, arrival: -20ms)
+    + evenly_spaced(:lens, 2, 23, stamp: 7.08s, arrival: 60ms, stalled_until: 260ms)
   stdout = """
     Frames that differ: 17 of 22
 
@@ -346,16 +329,16 @@ test "a recording's dropout and stall each have a row" with scenarios {
   expect_played(
     "--summary --tolerance 5ms",
     "length 880ms\nfps 25\ndelay 40ms\n",
-    readings,
+    logs.text_of(lines),
     CommandResult { stdout },
   )
 }
 
 test "two resets in one burst are lowered to the same time" with scenarios {
-  readings = steady("position", 0, 15, stamp: 100_000, arrival: -10)
-    + steady("lens", 0, 3, stamp: 7000, arrival: -20)
-    + steady("lens", 4, 5, stamp: 8160, arrival: 140, resets: 1, stalled_until: 300)
-    + steady("lens", 6, 15, stamp: 9240, arrival: 220, resets: 2, stalled_until: 300)
+  lines = evenly_spaced(:position, 0, 15, stamp: 100s, arrival: -10ms)
+    + evenly_spaced(:lens, 0, 3, stamp: 7s, arrival: -20ms)
+    + evenly_spaced(:lens, 4, 5, stamp: 8.16s, arrival: 140ms, resets: 1, stalled_until: 300ms)
+    + evenly_spaced(:lens, 6, 15, stamp: 9.24s, arrival: 220ms, resets: 2, stalled_until: 300ms)
   stdout = """
     Frames that differ: 6 of 14
 
@@ -374,9 +357,12 @@ test "two resets in one burst are lowered to the same time" with scenarios {
     worst measured error      0.0ms  0.0ms
 
     """
-  expect_played("--summary", "length 560ms\nfps 25\ndelay 40ms\n", readings, CommandResult {
-    stdout,
-  })
+  expect_played(
+    "--summary",
+    "length 560ms\nfps 25\ndelay 40ms\n",
+    logs.text_of(lines),
+    CommandResult { stdout },
+  )
 }
 
 // Each position arrives 10 ms after it's taken, and each lens reading 35 ms after.
@@ -552,8 +538,8 @@ test "a second recording is refused, however it's written" with scenarios {
     "--readings lens.csv --readings lens.csv",
     "--readings missing.csv --readings position.csv --summary --readings lens.csv",
   )
-  positions = steady("position", 0, 4, stamp: 99_950, arrival: -50)
-  lenses = steady("lens", 0, 4, stamp: 99_950, arrival: -50)
+  positions = logs.text_of(evenly_spaced(:position, 0, 4, stamp: 99.95s, arrival: -50ms))
+  lenses = logs.text_of(evenly_spaced(:lens, 0, 4, stamp: 99.95s, arrival: -50ms))
   scenarios.run(
     main,
     autostart: false,
@@ -598,9 +584,9 @@ test "a trim doesn't hide the time to regain sync" with scenarios {
 }
 
 test "a sensor that dies has a row, and so has a dropout that began before zero" with scenarios {
-  readings = steady("position", 0, 2, stamp: 99_870, arrival: -130)
-    + steady("position", 8, 30, stamp: 100_190, arrival: 190)
-    + steady("lens", 0, 14, stamp: 99_940, arrival: -60)
+  lines = evenly_spaced(:position, 0, 2, stamp: 99.87s, arrival: -130ms)
+    + evenly_spaced(:position, 8, 30, stamp: 100.19s, arrival: 190ms)
+    + evenly_spaced(:lens, 0, 14, stamp: 99.94s, arrival: -60ms)
   stdout = """
     Frames that differ: 7 of 25
 
@@ -619,11 +605,13 @@ test "a sensor that dies has a row, and so has a dropout that began before zero"
     worst measured error      0.0ms  0.0ms
 
     """
-  expect_played("--summary", "length 1s\nfps 25\ndelay 40ms\n", readings, CommandResult { stdout })
+  expect_played("--summary", "length 1s\nfps 25\ndelay 40ms\n", logs.text_of(lines), CommandResult {
+    stdout,
+  })
 }
 
 test "a sensor that starts late has a row, and so has one with no readings" with scenarios {
-  readings = steady("position", 0, 12, stamp: 100_270, arrival: 270)
+  lines = evenly_spaced(:position, 0, 12, stamp: 100.27s, arrival: 270ms)
   stdout = """
     Frames that differ: 1 of 25
 
@@ -642,13 +630,15 @@ test "a sensor that starts late has a row, and so has one with no readings" with
     worst measured error      0.0ms  0.0ms
 
     """
-  expect_played("--summary", "length 1s\nfps 25\ndelay 40ms\n", readings, CommandResult { stdout })
+  expect_played("--summary", "length 1s\nfps 25\ndelay 40ms\n", logs.text_of(lines), CommandResult {
+    stdout,
+  })
 }
 
 test "a lens that sends two readings in each packet is used" with scenarios {
   lens = SoundSensor { start: -603ms, interval: 10ms, count: 106 }
-  readings = steady("position", 0, 12, stamp: 99_950, arrival: -50)
-    + logs.text_of(lens.lines(cables.in_packets(lens.times(), 20ms, phase: -593ms)))
+  lines = evenly_spaced(:position, 0, 12, stamp: 99.95s, arrival: -50ms)
+    + lens.lines(cables.in_packets(lens.times(), 20ms, phase: -593ms))
   stdout = """
     Frames that differ: 10 of 10
 
@@ -663,9 +653,12 @@ test "a lens that sends two readings in each packet is used" with scenarios {
     worst measured error      5.8ms  0.0ms
 
     """
-  expect_played("--summary", "length 400ms\nfps 25\ndelay 40ms\n", readings, CommandResult {
-    stdout,
-  })
+  expect_played(
+    "--summary",
+    "length 400ms\nfps 25\ndelay 40ms\n",
+    logs.text_of(lines),
+    CommandResult { stdout },
+  )
 }
 
 test "readings that are collected every 16 ms are used, after a reset too" with scenarios {
@@ -704,8 +697,8 @@ test "readings that are collected every 16 ms are used, after a reset too" with 
 
 test "no frame is measured from a backlog that follows a reset" with scenarios {
   lens = SoundSensor { start: -105ms, interval: 10ms, count: 291, reset: 200ms }
-  readings = steady("position", 0, 53, stamp: 99_950, arrival: -50)
-    + logs.text_of(lens.lines(cables.drained(lens.times(), 6ms, [(200ms, 1203ms)])))
+  lines = evenly_spaced(:position, 0, 53, stamp: 99.95s, arrival: -50ms)
+    + lens.lines(cables.drained(lens.times(), 6ms, [(200ms, 1203ms)]))
   stdout = """
     Frames that differ: 22 of 50
 
@@ -724,7 +717,9 @@ test "no frame is measured from a backlog that follows a reset" with scenarios {
     worst measured error      879.3ms  0.0ms
 
     """
-  expect_played("--summary", "length 2s\nfps 25\ndelay 40ms\n", readings, CommandResult { stdout })
+  expect_played("--summary", "length 2s\nfps 25\ndelay 40ms\n", logs.text_of(lines), CommandResult {
+    stdout,
+  })
 }
 
 test "a slower lens is measured again once its backlog has drained" with scenarios {

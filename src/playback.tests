@@ -1,4 +1,5 @@
-import ./helpers/logs { Event }
+import ./helpers/logs
+import ./helpers/sensor_events { SensorEvent, lines_after }
 
 test "a reading that arrives just as a frame is drawn goes to that frame, and to no other" {
   var playback = Playback(logs.parse("lens,0,0,0,-9,50,3000\nlens,1,0,1,1.04,50,3000"), 40ms)
@@ -9,11 +10,11 @@ test "a reading that arrives just as a frame is drawn goes to that frame, and to
 
 test "each frame gets the readings that arrived since the last was drawn" (
   delay: takes.Delay,
-  position_events: List<Event>,
-  lens_events: List<Event>,
+  position_events: List<SensorEvent>,
+  lens_events: List<SensorEvent>,
 ) {
   recorded =
-    logs.recording_of(logs.lines_of(:position, position_events) + logs.lines_of(:lens, lens_events))
+    logs.recording_of(lines_after(:position, position_events) + lines_after(:lens, lens_events))
   var playback = Playback(recorded, delay), last_drawn = -1h
   for number in 0..50 {
     drawn = 40ms * number + delay

@@ -1,9 +1,10 @@
 // These tests judge the replacement by what really happened on the stage.
-import ./helpers/models
-import ./helpers/small_takes { SmallIncident, SmallTake, SmallTrim }
 import ./camera { Lens, Outcome, Pairing, Pose, Reading, Weight }
+import ./helpers/logs
+import ./helpers/models
+import ./helpers/sensor_events { SensorEvent, lines_after }
+import ./helpers/small_takes { SmallIncident, SmallTake, SmallTrim }
 import ./legacy { Legacy }
-import ./helpers/logs { Event }
 import ./takes { SensorSetup }
 
 test "no take makes it go back in time, or blend across a reset" (
@@ -313,32 +314,18 @@ test "it's the same at the lowest and the highest rates" {
   expect expect_accuracy(plan) > plan.frame_count() * 2 * 8 / 10
 }
 
-fn recorded_line<V>(sensor: Sensor, reading: Reading<V>, values: [F64]) -> Text {
-  timing = "{reading.id.number},{reading.id.resets},{reading.stamp.micros()}e-6,{reading.arrival.micros()}e-6"
-  "{sensor.name},{timing},{values.map(value => "{value}").join(",")}\n"
-}
-
 test "a simulated take's readings give the same results as a recording" (
   small: SmallTake,
   trims: List<SmallTrim>,
 ) {
   set_time_limit(120s)
   plan = each(small.untrimmed_and_trimmed(trims))
-  var stage = Stage(plan), text = ""
+  var stage = Stage(plan)
 
   // This runs on past the take's end, as a real log would.
   input = stage.next_input(plan.length + 1s)
-  for reading in input.lenses {
-    text.add(recorded_line(:lens, reading, [reading.value.focal_length, reading.value.focus]))
-  }
-
-  for reading in input.positions {
-    Pose { x, y, z, pan, tilt, roll } = reading.value
-    text.add(recorded_line(:position, reading, [x, y, z, pan, tilt, roll]))
-  }
-
   timing = Take { length: plan.length, fps: plan.fps, delay: plan.delay, trims: plan.trims }
-  expect Replay(timing, logs.parse(text)).frames.map(uncounted)
+  expect Replay(timing, logs.recording_of_input(input)).frames.map(uncounted)
     == Replay(plan).frames.map(uncounted)
 }
 
@@ -359,16 +346,16 @@ fn without_counts<V: Shown>(outcome: Outcome<V>) -> Text {
 
 test "no frame depends on a reading that arrives after it's drawn" (
   delay: takes.Delay,
-  position_events: List<Event>,
-  lens_events: List<Event>,
+  position_events: List<SensorEvent>,
+  lens_events: List<SensorEvent>,
   trims: List<SmallTrim>,
 ) {
   set_time_limit(120s)
   untrimmed = Take { length: 1s, fps: 25, delay }
   plan = each(untrimmed, small_takes.with_trims(untrimmed, trims))
-  lines = logs.lines_of(:position, position_events) + logs.lines_of(:lens, lens_events)
+  lines = lines_after(:position, position_events) + lines_after(:lens, lens_events)
   for number, frame in Replay(plan, logs.recording_of(lines)).frames {
-    arrived = lines.filter(line => 1us * line.arrival <= frame.exposure + delay)
+    arrived = lines.filter(line => line.arrival <= frame.exposure + delay)
     expect Replay(plan, logs.recording_of(arrived)).frames[number] == frame
   }
 }
@@ -376,11 +363,11 @@ test "no frame depends on a reading that arrives after it's drawn" (
 test "no recording makes it go back, or blend across a reset or a dropout" (
   delay: takes.Delay,
   sensor: Sensor,
-  events: List<Event>,
+  events: List<SensorEvent>,
   trims: List<SmallTrim>,
 ) {
   set_time_limit(120s)
-  lines = logs.lines_of(sensor, events)
+  lines = lines_after(sensor, events)
   times = models.plain_times(lines)
   plan = Take { length: 3s, fps: 100, delay }
   replay = Replay(each(plan, small_takes.with_trims(plan, trims)), logs.recording_of(lines))
@@ -414,10 +401,10 @@ test "one more trim changes neither the other sensor's samples nor an earlier fr
   above: List<SmallTrim>,
   added: SmallTrim,
   below: List<SmallTrim>,
-  events: List<Event>,
+  events: List<SensorEvent>,
 ) {
   set_time_limit(120s)
-  lines = logs.lines_of(:position, events) + logs.lines_of(:lens, events.reversed())
+  lines = lines_after(:position, events) + lines_after(:lens, events.reversed())
   recorded = each(none, some(logs.recording_of(lines)))
   before = Replay(small_takes.with_trims(small.plan(), above + below), recorded)
   after = Replay(small_takes.with_trims(small.plan(), above + [added] + below), recorded)

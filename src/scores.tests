@@ -1,6 +1,6 @@
+import ./camera { FrameResult, Lens, ReadingId, Sample }
 import ./helpers/models
 import ./helpers/small_takes { SmallTake, SmallTrim }
-import ./camera { FrameResult, Lens, ReadingId, Sample }
 import ./takes
 
 fn score(description: Str, version: Version) -> Score {

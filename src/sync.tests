@@ -1,5 +1,5 @@
-import ./helpers/small_takes { SmallIncident }
 import ./camera { Pairing }
+import ./helpers/small_takes { SmallIncident }
 import ./takes { SensorSetup, Take }
 
 // At these rates, a dropout can last a long time and lose only a reading or two.

@@ -1,6 +1,29 @@
-// Recordings for tests, written out or generated.
-import ../camera { Sensor }
+// Writes the recordings that tests play. `Line.text` is the one place that knows their format.
+import ../camera { FrameInput, Pose, Reading, Sensor }
 import ../recording { Recording }
+
+// A reading's line in a recording, without its values.
+pub data Line { sensor: Sensor, number: Int, resets: Int, stamp: Duration, arrival: Duration }
+
+fn Line.text(self, values: [F64]) -> Text {
+  timing = "{@number},{@resets},{@stamp.micros()}e-6,{@arrival.micros()}e-6"
+  "{@sensor.name},{timing},{values.map(value => "{value}").join(",")}\n"
+}
+
+// They're made from its number, so that neighbors differ.
+fn Line.made_up_values(self) -> List<F64> {
+  value = F64(@number % 100 + 1)
+  match @sensor {
+    :position => [value, -value, 1700.0, value, 0.0, 0.0]
+    :lens => [value, value * 1000.0]
+  }
+}
+
+pub fn text_of(lines: [Line]) -> Text {
+  lines.map(line => line.text(line.made_up_values())).join("")
+}
+
+pub fn recording_of(lines: [Line]) -> Recording { parse(text_of(lines)) }
 
 pub fn parse(text: Str) -> Recording {
   var recorded = Recording()
@@ -8,70 +31,58 @@ pub fn parse(text: Str) -> Recording {
   recorded
 }
 
-// A reading's line in a recording. The times are in microseconds.
-pub data Line { sensor: Sensor, number: Int, resets: Int, stamp: Int, arrival: Int }
+// A line's NUMBER, RESETS, STAMP and ARRIVAL.
+pub type Fields = (Int, Int, Duration, Duration)
 
-pub fn recording_of(lines: [Line]) -> Recording { parse(text_of(lines)) }
-pub fn text_of(lines: [Line]) -> Text { lines.map(line => "{line.text()}\n").join("") }
-
-// Each reading's values are made from its number, so that neighbors differ.
-fn Line.text(self) -> Text {
-  value = @number % 100 + 1
-  values = match @sensor {
-    :position => "{value},-{value},1700,{value},0,0"
-    :lens => "{value},{value}000"
-  }
-
-  "{@sensor.name},{@number},{@resets},{@stamp}e-6,{@arrival}e-6,{values}"
+pub fn lines_of(sensor: Sensor, fields: [Fields]) -> List<Line> {
+  fields.map(((number, resets, stamp, arrival)) => Line { sensor, number, resets, stamp, arrival })
 }
 
-pub type Lost = Int where 1 <= it <= 4
-pub type Millis = Int where 0 <= it <= 400
-pub type Micros = Int where -2000 <= it <= 2000
-pub type Stamp = Int where -3_999_000_000_000_000 <= it <= 3_999_000_000_000_000
-
-// What happens to a sensor before one of its readings. They're otherwise 20 ms apart, and prompt.
-pub type Event =
-  | calm
-  | lose(Lost)
-  | pause(Millis)
-  | delay(Millis)
-  | slip(Micros)  // the clock gains or loses a little
-  | stand_still
-  | counted_reset(Millis)
-  | jump_to(Stamp)
-
-// Returns a sensor's lines, which begin a little before the first frame. Each event is followed by
-// two calm readings, so that a clock has the chance to lock.
-pub fn lines_of(sensor: Sensor, events: [Event]) -> List<Line> {
-  var lines = List<Line>(), taken = -90_000
-  var line = Line { sensor, number: 10, resets: 3, stamp: 5_000_000, arrival: taken }
-  for event in events.flat_map(event => [event, :calm, :calm]) {
-    (steps, interval) = match event {
-      :lose(count) => (count + 1, 20_000 * (count + 1))
-      :pause(millis) => (2, 1000 * millis)
-      else => (1, 20_000)
+// Returns the lines with the numbers `from` to `to`, inclusive. The stamp and the arrival are the
+// first one's, and none arrives before a stall's end.
+pub fn evenly_spaced(
+  sensor: Sensor,
+  from: Int,
+  to: Int,
+  stamp: Duration,
+  arrival: Duration,
+  interval: Duration = 40ms,
+  resets: Int = 0,
+  stalled_until: Duration? = none,
+) -> List<Line> {
+  List.filled_by(to - from + 1, index => {
+    due = arrival + interval * index
+    Line {
+      sensor,
+      number: from + index,
+      resets,
+      stamp: stamp + interval * index,
+      arrival: max(due, stalled_until else due),
     }
+  })
+}
 
-    taken += interval
-    line.number += steps
-    line.stamp += interval
-    line.arrival = max(line.arrival, taken)
-    match event {
-      :delay(millis) => line.arrival = max(line.arrival, taken + 1000 * millis)
-      :slip(micros) => line.stamp += micros
-      :stand_still => line.stamp -= interval
-      :counted_reset(millis) => line = Line {
-        ..line,
-        resets: line.resets + 2,
-        stamp: line.stamp + 1000 * millis,
-      }
-      :jump_to(stamp) => line.stamp = stamp
-      :calm | :lose(_) | :pause(_) => {}
-    }
-
-    lines.push(line)
+// Returns what a stage would log of these readings, with their own values.
+pub fn recording_of_input(input: FrameInput) -> Recording {
+  var text = ""
+  for reading in input.lenses {
+    text.add(line_of(:lens, reading).text([reading.value.focal_length, reading.value.focus]))
   }
 
-  lines
+  for reading in input.positions {
+    Pose { x, y, z, pan, tilt, roll } = reading.value
+    text.add(line_of(:position, reading).text([x, y, z, pan, tilt, roll]))
+  }
+
+  parse(text)
+}
+
+fn line_of<V>(sensor: Sensor, reading: Reading<V>) -> Line {
+  Line {
+    sensor,
+    number: reading.id.number,
+    resets: reading.id.resets,
+    stamp: reading.stamp,
+    arrival: reading.arrival,
+  }
 }

@@ -28,12 +28,12 @@ pub fn plain_times(lines: [Line]) -> List<Duration> {
   for at, line in lines {
     var least = line.arrival
     for other_at, other in lines {
-      d = line.stamp - other.stamp
-      limit = other.arrival + d + d.abs() / 1000
+      d = (line.stamp - other.stamp).micros()
+      limit = other.arrival + 1us * (d + d.abs() / 1000)
       if limit < least and not has_reset_between(lines, at, other_at) { least = limit }
     }
 
-    times.push(1us * least)
+    times.push(least)
   }
 
   List.filled_by(times.size, at => times[at..].min() else panic("it has its own"))
@@ -44,7 +44,7 @@ pub fn has_dropout_between(lines: [Line], times: [Duration], first: Int, second:
   gap = if has_reset_between(lines, first, second) {
     times[second] - times[first]
   } else {
-    1us * (lines[second].stamp - lines[first].stamp)
+    lines[second].stamp - lines[first].stamp
   }
 
   lost >= 3 or (lost >= 1 and gap >= 251ms)
