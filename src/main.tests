@@ -1,7 +1,7 @@
 // These tests run the real main, and the real Rust module, on a simulated machine.
 import csv
 import server/scenarios { CommandResult, run_command }
-import ./cables { SoundSensor }
+import ./helpers/cables { SoundSensor }
 import ./helpers/logs { evenly_spaced }
 
 const short_take = "length 2s\nfps 10\nlens reset at 1s\n"
