@@ -9,16 +9,16 @@ fn locking_arrival(arrivals: [Duration]) -> Duration? {
   none
 }
 
-test "a burst doesn't lock it, and readings on time do" {
+test "a burst doesn't lock a clock, and readings on time do" {
   arrivals = List.filled_by(200, number => max(1s, 10ms * number))
   expect locking_arrival(arrivals) == 1030ms
 }
 
-test "the pause between two bursts doesn't lock it" {
+test "the pause between two bursts doesn't lock a clock" {
   expect locking_arrival([100ms, 470ms]) is none
 }
 
-test "packets lock it once they've lasted four times as long as a reading waits for one" {
+test "packets lock a clock once they've lasted four times as long as a reading waits for one" {
   expect locking_arrival(List.filled_by(200, number => 20ms * (number / 2))) == 40ms
   expect locking_arrival(List.filled_by(200, number => 100ms * (number / 10))) == 400ms
 }
@@ -28,7 +28,7 @@ test "a backlog is caught only if it gains more than a tenth" {
   expect locking_arrival(List.filled_by(200, number => 5s + 9091us * number)) == 5s + 9091us * 3
 }
 
-test "a moment on pace in a backlog doesn't lock it, and 300 ms does" {
+test "a moment on pace in a backlog doesn't lock a clock, and 300 ms does" {
   steps = each(3, 20, 30)
   arrivals = List.filled_by(200, number => 5s + 6ms * number + 4ms * (number - 50).clamp(0, steps))
   expect locking_arrival(arrivals) == if steps == 30 { some(5600ms) } else { none }
@@ -38,7 +38,7 @@ test "a backlog passes if a hiccup puts its first readings on pace" {
   expect locking_arrival([5s, 5006ms, 5018ms, 5028ms, 5034ms]) == 5028ms
 }
 
-test "the time in a dropout doesn't count" {
+test "the time in a dropout doesn't count toward a lock" {
   var lock = ClockLock(Observation { stamp: 0s, arrival: 5s })
   lock.observe(Observation { stamp: 10ms, arrival: 5010ms })
   lock.observe(Observation { stamp: 1s, arrival: 6s, follows_dropout: true })
@@ -51,7 +51,7 @@ type Jitter = Int where 0 <= it <= 2000
 type Drift = Int where -1000 <= it <= 1000
 
 // No rule could lock before the second reading, and a frame at the default rate lasts 41.7 ms.
-test "at the default rates and 2 ms of jitter, it locks within 30 ms of the second reading" (
+test "at the default rates and 2 ms of jitter, a clock locks within 30 ms of the second reading" (
   delays: [Jitter; 8],
   ppm: Drift,
 ) {

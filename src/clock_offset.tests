@@ -4,20 +4,20 @@ test "the least delayed reading sets the offset" {
   expect clock.stamp_at(5ms) == 1h + 5ms
 }
 
-test "a reading that's seconds late barely moves it" {
+test "a reading that's seconds late barely moves the offset" {
   var clock = ClockOffset(0s, 0s)
   clock.observe(10ms, 5s)
   expect clock.offset == 11us
 }
 
-test "a burst raises it by the same, however many readings it has" {
+test "a burst raises the offset by the same, however many readings it has" {
   interval = each(100us, 1ms, 10ms, 1s)
   var clock = ClockOffset(0s, 0s)
   for number in 1..=1s / interval { clock.observe(interval * number, 5s) }
   expect clock.offset == 1002us
 }
 
-test "after a burst, a reading on time sets it" {
+test "after a burst, a reading on time sets the offset" {
   var clock = ClockOffset(0s, 1s)
   for number in 1..=100 { clock.observe(10ms * number, 1s) }
   clock.observe(1010ms, 1010ms)
@@ -27,7 +27,10 @@ test "after a burst, a reading on time sets it" {
 type Drift = Int where -1000 <= it <= 1000
 data Step { wait_micros: u32, delay_micros: u16 }
 
-test "at any drift, it errs by at most the last reading's delay" (ppm: Drift, steps: List<Step>) {
+test "at any drift, the offset errs by at most the last reading's delay" (
+  ppm: Drift,
+  steps: List<Step>,
+) {
   var clock = ClockOffset(0s, 0s), now = 0s
   for step in steps {
     now += 1us * step.wait_micros
