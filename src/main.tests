@@ -5,6 +5,7 @@ import ./helpers/cables { SoundSensor }
 import ./helpers/logs { evenly_spaced }
 
 const short_take = "length 2s\nfps 10\nlens reset at 1s\n"
+const short_take_file: List<(Str, [u8])> = [("short.take", short_take)]
 
 // The old tracker throws away the first 290 ms of readings after the reset.
 const short_report = """
@@ -31,28 +32,29 @@ const short_report = """
 
   """
 
-fn with_tool(scene: fn()) {
-  scenarios.run(main, autostart: false, files: [("short.take", short_take)], scene)
+// Runs the command on a new machine that has these files.
+pub fn camtrack(arguments: Str, input: Str = "", files: [(Str, [u8])] = []) -> CommandResult {
+  var ended = CommandResult {}
+  scenarios.run(main, autostart: false, files: files, () => {
+    ended = run_command(arguments, input)
+  })
+
+  ended
 }
 
 test "a take is read from a file or from standard input" with scenarios {
-  with_tool(() => {
-    expect run_command("short.take") == CommandResult { stdout: short_report }
-    expect run_command("", input: short_take) == CommandResult { stdout: short_report }
-  })
+  expect camtrack("short.take", files: short_take_file) == CommandResult { stdout: short_report }
+  expect camtrack("", input: short_take) == CommandResult { stdout: short_report }
 }
 
 test "a summary leaves out only the list of frames" with scenarios {
   sections = short_report.split_text("\n\n").filter(section => not section.starts_with("frame "))
-  with_tool(() => {
-    expect run_command("--summary short.take") == CommandResult { stdout: sections.join("\n\n") }
-  })
+  expect camtrack("--summary short.take", files: short_take_file)
+    == CommandResult { stdout: sections.join("\n\n") }
 }
 
 test "--csv prints a header, and two rows for each frame" with scenarios {
-  with_tool(() => {
-    expect run_command("--csv short.take").stdout.lines().size == 41
-  })
+  expect camtrack("--csv short.take", files: short_take_file).stdout.lines().size == 41
 }
 
 // More than a hundred of its frames differ at any tolerance, and more at each stricter one.
@@ -90,59 +92,50 @@ fn agree(old_sample: Logged, new_sample: Logged, tolerance: Duration) -> Bool {
 test "the list has just the frames that differ in the CSV, at any tolerance" with scenarios {
   (option, tolerance) =
     each(("", 2ms), ("--tolerance 0s", 0s), ("--tolerance 500us", 500us), ("--tolerance 1h", 1h))
-  with_tool(() => {
-    log = read_log(run_command("--csv", input: long_take).stdout)
-    var expected = List<Int?>()
-    for number, rows in log.chunks(2).list() {
-      if [0, 1].any(sensor => not agree(rows[0][sensor], rows[1][sensor], tolerance)) {
-        expected.push(number)
-      }
+  log = read_log(camtrack("--csv", input: long_take).stdout)
+  var expected = List<Int?>()
+  for number, rows in log.chunks(2).list() {
+    if [0, 1].any(sensor => not agree(rows[0][sensor], rows[1][sensor], tolerance)) {
+      expected.push(number)
     }
+  }
 
-    sections = run_command(option, input: long_take).stdout.split_text("\n\n").list()
-    listed = sections[1].lines()[1..].chunks(2).map(lines => lines[0].words().first()?.to_int())
-    expect listed == expected and listed.size > 100
-    expect sections[0] == "Frames that differ: {expected.size} of 400"
-  })
+  sections = camtrack(option, input: long_take).stdout.split_text("\n\n").list()
+  listed = sections[1].lines()[1..].chunks(2).map(lines => lines[0].words().first()?.to_int())
+  expect listed == expected and listed.size > 100
+  expect sections[0] == "Frames that differ: {expected.size} of 400"
 }
 
 test "the tolerance also decides what's in sync" with scenarios {
   // The old tracker's error takes 1.23 s to fall to 2 ms, and 0.73 s to fall to 10 ms.
   input = "length 3s\nfps 100\nlens reset at 1s by 100ms"
-  with_tool(() => {
-    lines = run_command("--summary --tolerance 10ms", input).stdout
-      .lines()
-      .map(line => line.words().list().join(" "))
-    expect lines.has("Time to regain sync, to within 10ms old new")
-    expect lines.has("lens reset at 1s by 100ms 730.0ms 10.0ms")
-    expect lines.has("in sync 227 299")
-  })
+  lines = camtrack("--summary --tolerance 10ms", input).stdout
+    .lines()
+    .map(line => line.words().list().join(" "))
+  expect lines.has("Time to regain sync, to within 10ms old new")
+  expect lines.has("lens reset at 1s by 100ms 730.0ms 10.0ms")
+  expect lines.has("in sync 227 299")
 }
 
 test "each mistake has its message and exit code" with scenarios {
-  with_tool(() => {
-    expect run_command("", input: "fps 24\naction!") == CommandResult {
-      exit_code: 1,
-      stderr: "camtrack: line 2: this isn't a setting or an incident\n",
-    }
+  expect camtrack("", input: "fps 24\naction!") == CommandResult {
+    exit_code: 1,
+    stderr: "camtrack: line 2: this isn't a setting or an incident\n",
+  }
 
-    expect run_command("x")
-      == CommandResult { exit_code: 2, stderr: "camtrack: \"x\": no such file or folder\n" }
-    expect run_command("short.take --tolerance -1ms").exit_code == 2
-    expect run_command("short.take --summary --csv").exit_code == 2
-  })
+  expect camtrack("x")
+    == CommandResult { exit_code: 2, stderr: "camtrack: \"x\": no such file or folder\n" }
+  expect camtrack("short.take --tolerance -1ms", files: short_take_file).exit_code == 2
+  expect camtrack("short.take --summary --csv", files: short_take_file).exit_code == 2
 }
 
-fn expect_played(options: Str, plan: Str, readings: Str, expected: CommandResult) {
-  scenarios.run(
-    main,
-    autostart: false,
-    files: [("day.take", plan), ("stage.csv", readings)],
-    () => {
-      expect run_command("day.take --readings stage.csv {options}") == expected
-      expect run_command("--readings stage.csv {options}", input: plan) == expected
-    },
-  )
+// Checks what a recording prints, both with the take in a file and with it on standard input.
+fn expect_played(options: Str, plan: Str, readings: Str, stdout: Str) {
+  files: List<(Str, [u8])> = [("day.take", plan), ("stage.csv", readings)]
+  expect camtrack("day.take --readings stage.csv {options}", files: files)
+    == CommandResult { stdout }
+  expect camtrack("--readings stage.csv {options}", input: plan, files: files)
+    == CommandResult { stdout }
 }
 
 const csv_header = "frame,time,tracker,result,position_result,position_first,position_second,position_weight,position_time,x,y,z,pan,tilt,roll,lens_result,lens_first,lens_second,lens_weight,lens_time,focal_length,focus"
@@ -168,9 +161,7 @@ test "a recording's values are blended, and an infinite focus is printed as inf"
     2,0.080000,new,held,held,9,9,0.000000,0.070000,180.000,-20.000,1700.000,-174.000,18.000,1.000,held,2,2,0.000000,0.060000,60.000,inf
 
     """
-  expect_played("--csv", "length 120ms\nfps 25\ndelay 40ms\n", readings, CommandResult {
-    stdout: "{csv_header}\n{rows}",
-  })
+  expect_played("--csv", "length 120ms\nfps 25\ndelay 40ms\n", readings, "{csv_header}\n{rows}")
 }
 
 test "a reading after the take's end changes the times, and a sensor with none is missing"
@@ -189,9 +180,7 @@ test "a reading after the take's end changes the times, and a sensor with none i
     1,0.040000,new,missing,measured,1,2,0.250000,0.031950,225.000,0.000,1700.000,0.000,0.000,0.000,missing,,,,,,
 
     """
-  expect_played("--csv", "length 80ms\nfps 25\ndelay 40ms\n", readings, CommandResult {
-    stdout: "{csv_header}\n{rows}",
-  })
+  expect_played("--csv", "length 80ms\nfps 25\ndelay 40ms\n", readings, "{csv_header}\n{rows}")
 }
 
 test "a bad line is refused by its file and its number, however late it is" with scenarios {
@@ -202,31 +191,24 @@ test "a bad line is refused by its file and its number, however late it is" with
     lens,5,0,61,60,50,3000
 
     """
-  scenarios.run(main, autostart: false, files: [("stage.csv", readings)], () => {
-    expect run_command("--readings stage.csv", input: "length 1s\n") == CommandResult {
+  expect camtrack("--readings stage.csv", input: "length 1s\n", files: [("stage.csv", readings)])
+    == CommandResult {
       exit_code: 1,
       stderr: "camtrack: stage.csv: line 4: NUMBER must be above that of this sensor's previous reading\n",
     }
 
-    expect run_command("--readings x")
-      == CommandResult { exit_code: 2, stderr: "camtrack: \"x\": no such file or folder\n" }
-  })
+  expect camtrack("--readings x")
+    == CommandResult { exit_code: 2, stderr: "camtrack: \"x\": no such file or folder\n" }
 }
 
 test "a take that describes the sensors can't be played from a recording" with scenarios {
   plan = "length 1s\nlens rate 100\n"
   problem = "line 2: with --readings, a take may give only length, fps, delay and trims\n"
-  scenarios.run(
-    main,
-    autostart: false,
-    files: [("day.take", plan), ("stage.csv", "lens,5,0,1,0,50,3000\n")],
-    () => {
-      expect run_command("--readings stage.csv", input: plan)
-        == CommandResult { exit_code: 1, stderr: "camtrack: {problem}" }
-      expect run_command("day.take --readings stage.csv")
-        == CommandResult { exit_code: 1, stderr: "camtrack: day.take: {problem}" }
-    },
-  )
+  files: List<(Str, [u8])> = [("day.take", plan), ("stage.csv", "lens,5,0,1,0,50,3000\n")]
+  expect camtrack("--readings stage.csv", input: plan, files: files)
+    == CommandResult { exit_code: 1, stderr: "camtrack: {problem}" }
+  expect camtrack("day.take --readings stage.csv", files: files)
+    == CommandResult { exit_code: 1, stderr: "camtrack: day.take: {problem}" }
 }
 
 test "a recording's counted reset is listed, and the old tracker blends across it" with scenarios {
@@ -268,9 +250,7 @@ test "a recording's counted reset is listed, and the old tracker blends across i
     worst measured error      113.9ms  0.0ms
 
     """
-  expect_played("", "length 400ms\nfps 25\ndelay 40ms\n", logs.text_of(lines), CommandResult {
-    stdout,
-  })
+  expect_played("", "length 400ms\nfps 25\ndelay 40ms\n", logs.text_of(lines), stdout)
 }
 
 test "a stamp that goes back is a reset in the report too" with scenarios {
@@ -294,12 +274,7 @@ test "a stamp that goes back is a reset in the report too" with scenarios {
     worst measured error      0.0ms  0.0ms
 
     """
-  expect_played(
-    "--summary",
-    "length 400ms\nfps 25\ndelay 40ms\n",
-    logs.text_of(lines),
-    CommandResult { stdout },
-  )
+  expect_played("--summary", "length 400ms\nfps 25\ndelay 40ms\n", logs.text_of(lines), stdout)
 }
 
 test "a recording's dropout and stall each have a row" with scenarios {
@@ -330,7 +305,7 @@ test "a recording's dropout and stall each have a row" with scenarios {
     "--summary --tolerance 5ms",
     "length 880ms\nfps 25\ndelay 40ms\n",
     logs.text_of(lines),
-    CommandResult { stdout },
+    stdout,
   )
 }
 
@@ -357,12 +332,7 @@ test "two resets in one burst are lowered to the same time" with scenarios {
     worst measured error      0.0ms  0.0ms
 
     """
-  expect_played(
-    "--summary",
-    "length 560ms\nfps 25\ndelay 40ms\n",
-    logs.text_of(lines),
-    CommandResult { stdout },
-  )
+  expect_played("--summary", "length 560ms\nfps 25\ndelay 40ms\n", logs.text_of(lines), stdout)
 }
 
 // Each position arrives 10 ms after it's taken, and each lens reading 35 ms after.
@@ -399,7 +369,7 @@ test "trims take out a recording's fixed delays" with scenarios {
     2,0.080000,new,measured,measured,4,5,0.000000,0.090000,80.000,0.000,1700.000,10.000,0.000,0.000,measured,3,4,0.600000,0.115000,58.000,3000.000
 
     """
-  expect_played("--csv", plan, late_readings, CommandResult { stdout: "{csv_header}\n{rows}" })
+  expect_played("--csv", plan, late_readings, "{csv_header}\n{rows}")
 }
 
 test "trims may come in any order, and of two for one time the later line counts" with scenarios {
@@ -426,7 +396,7 @@ test "trims may come in any order, and of two for one time the later line counts
     4,0.160000,new,measured,measured,5,6,0.750000,0.160000,150.000,0.000,1700.000,10.000,0.000,0.000,measured,5,6,0.000000,0.185000,65.000,3000.000
 
     """
-  expect_played("--csv", plan, late_readings, CommandResult { stdout: "{csv_header}\n{rows}" })
+  expect_played("--csv", plan, late_readings, "{csv_header}\n{rows}")
 }
 
 test "errors and sync are measured from the aim" with scenarios {
@@ -445,7 +415,7 @@ test "errors and sync are measured from the aim" with scenarios {
     worst measured error      0.0ms  0.0ms
 
     """
-  expect_played("", plan, late_readings, CommandResult { stdout })
+  expect_played("", plan, late_readings, stdout)
 }
 
 test "a trim gets no row, frames are listed by exposures, and recoveries go by aims"
@@ -493,7 +463,7 @@ test "a trim gets no row, frames are listed by exposures, and recoveries go by a
     worst measured error      0.0ms  0.0ms
 
     """
-  with_tool(() => { expect run_command("", input) == CommandResult { stdout } })
+  expect camtrack("", input) == CommandResult { stdout }
 }
 
 test "too large a trim leaves a frame held or missing" with scenarios {
@@ -512,9 +482,7 @@ test "too large a trim leaves a frame held or missing" with scenarios {
     worst measured error      0.0ms  0.0ms
 
     """
-  with_tool(() => {
-    expect run_command("--summary", input) == CommandResult { stdout }
-  })
+  expect camtrack("--summary", input) == CommandResult { stdout }
 }
 
 test "a bad trim is refused by its line" with scenarios {
@@ -526,9 +494,7 @@ test "a bad trim is refused by its line" with scenarios {
     ),
     ("lens trim at 2s to 20ms\nlength 2s\n", "line 1: this trim starts after the take has ended"),
   )
-  with_tool(() => {
-    expect run_command("", input) == CommandResult { exit_code: 1, stderr: "camtrack: {problem}\n" }
-  })
+  expect camtrack("", input) == CommandResult { exit_code: 1, stderr: "camtrack: {problem}\n" }
 }
 
 test "a second recording is refused, however it's written" with scenarios {
@@ -540,23 +506,15 @@ test "a second recording is refused, however it's written" with scenarios {
   )
   positions = logs.text_of(evenly_spaced(:position, 0, 4, stamp: 99.95s, arrival: -50ms))
   lenses = logs.text_of(evenly_spaced(:lens, 0, 4, stamp: 99.95s, arrival: -50ms))
-  scenarios.run(
-    main,
-    autostart: false,
-    files: [("position.csv", positions), ("lens.csv", lenses)],
-    () => {
-      refused = run_command(command, input: "length 80ms\nfps 25\n")
-      expect refused.exit_code == 2 and refused.stdout == ""
-      expect refused.stderr.starts_with("camtrack: --readings can be given only once")
-    },
-  )
+  files: List<(Str, [u8])> = [("position.csv", positions), ("lens.csv", lenses)]
+  refused = camtrack(command, input: "length 80ms\nfps 25\n", files: files)
+  expect refused.exit_code == 2 and refused.stdout == ""
+  expect refused.stderr.starts_with("camtrack: --readings can be given only once")
 }
 
 test "of two tolerances, the later one counts" with scenarios {
-  with_tool(() => {
-    expect run_command("short.take --tolerance 1h --tolerance 2ms")
-      == CommandResult { stdout: short_report }
-  })
+  expect camtrack("short.take --tolerance 1h --tolerance 2ms", files: short_take_file)
+    == CommandResult { stdout: short_report }
 }
 
 test "a trim doesn't hide the time to regain sync" with scenarios {
@@ -578,9 +536,7 @@ test "a trim doesn't hide the time to regain sync" with scenarios {
     worst measured error      0.0ms  0.0ms
 
     """
-  with_tool(() => {
-    expect run_command("--summary", input) == CommandResult { stdout }
-  })
+  expect camtrack("--summary", input) == CommandResult { stdout }
 }
 
 test "a sensor that dies has a row, and so has a dropout that began before zero" with scenarios {
@@ -605,9 +561,7 @@ test "a sensor that dies has a row, and so has a dropout that began before zero"
     worst measured error      0.0ms  0.0ms
 
     """
-  expect_played("--summary", "length 1s\nfps 25\ndelay 40ms\n", logs.text_of(lines), CommandResult {
-    stdout,
-  })
+  expect_played("--summary", "length 1s\nfps 25\ndelay 40ms\n", logs.text_of(lines), stdout)
 }
 
 test "a sensor that starts late has a row, and so has one with no readings" with scenarios {
@@ -630,9 +584,7 @@ test "a sensor that starts late has a row, and so has one with no readings" with
     worst measured error      0.0ms  0.0ms
 
     """
-  expect_played("--summary", "length 1s\nfps 25\ndelay 40ms\n", logs.text_of(lines), CommandResult {
-    stdout,
-  })
+  expect_played("--summary", "length 1s\nfps 25\ndelay 40ms\n", logs.text_of(lines), stdout)
 }
 
 test "a lens that sends two readings in each packet is used" with scenarios {
@@ -653,12 +605,7 @@ test "a lens that sends two readings in each packet is used" with scenarios {
     worst measured error      5.8ms  0.0ms
 
     """
-  expect_played(
-    "--summary",
-    "length 400ms\nfps 25\ndelay 40ms\n",
-    logs.text_of(lines),
-    CommandResult { stdout },
-  )
+  expect_played("--summary", "length 400ms\nfps 25\ndelay 40ms\n", logs.text_of(lines), stdout)
 }
 
 test "readings that are collected every 16 ms are used, after a reset too" with scenarios {
@@ -690,9 +637,7 @@ test "readings that are collected every 16 ms are used, after a reset too" with 
     worst measured error      7.9ms  0.0ms
 
     """
-  expect_played("--summary", "length 6s\nfps 1\ndelay 200ms\n", logs.text_of(lines), CommandResult {
-    stdout,
-  })
+  expect_played("--summary", "length 6s\nfps 1\ndelay 200ms\n", logs.text_of(lines), stdout)
 }
 
 test "no frame is measured from a backlog that follows a reset" with scenarios {
@@ -717,9 +662,7 @@ test "no frame is measured from a backlog that follows a reset" with scenarios {
     worst measured error      879.3ms  0.0ms
 
     """
-  expect_played("--summary", "length 2s\nfps 25\ndelay 40ms\n", logs.text_of(lines), CommandResult {
-    stdout,
-  })
+  expect_played("--summary", "length 2s\nfps 25\ndelay 40ms\n", logs.text_of(lines), stdout)
 }
 
 test "a slower lens is measured again once its backlog has drained" with scenarios {
@@ -745,7 +688,5 @@ test "a slower lens is measured again once its backlog has drained" with scenari
     worst measured error      400.5ms  0.0ms
 
     """
-  expect_played("--summary", "length 8s\nfps 1\ndelay 40ms\n", logs.text_of(lines), CommandResult {
-    stdout,
-  })
+  expect_played("--summary", "length 8s\nfps 1\ndelay 40ms\n", logs.text_of(lines), stdout)
 }
