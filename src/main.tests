@@ -3,11 +3,13 @@ import csv
 import server/scenarios { CommandResult, run_command }
 import ./helpers/cables { SoundSensor }
 import ./helpers/logs { evenly_spaced }
+import ./helpers/totals { Totals }
 
 const short_take = "length 2s\nfps 10\nlens reset at 1s\n"
 const short_take_file: List<(Str, [u8])> = [("short.take", short_take)]
 
-// The old tracker throws away the first 290 ms of readings after the reset.
+// The old tracker throws away the first 290 ms of readings after the reset. This is the one report
+// that has its totals written out.
 const short_report = """
   Frames that differ: 2 of 20
 
@@ -215,6 +217,14 @@ test "a recording's counted reset is listed, and the old tracker blends across i
   lines = evenly_spaced(:position, 0, 11, stamp: 100s, arrival: -10ms)
     + evenly_spaced(:lens, 0, 2, stamp: 7s, arrival: -20ms)
     + evenly_spaced(:lens, 3, 12, stamp: 7.24s, arrival: 100ms, resets: 1)
+  totals = Totals {
+    measured: (10, 9),
+    held: (0, 1),
+    in_sync: (2, 9),
+    across_reset: (4, 0),
+    worst_error: ("113.9ms", "0.0ms"),
+  }
+
   stdout = """
     Frames that differ: 8 of 10
 
@@ -239,16 +249,7 @@ test "a recording's counted reset is listed, and the old tracker blends across i
     Time to regain sync, to within 2ms    old     new
     lens reset at 100ms                 never  20.0ms
 
-    Frames                        old    new
-    measured                       10      9
-    held                            0      1
-    missing                         0      0
-    in sync                         2      9
-    blended across a reset          4      0
-    blended across a dropout        0      0
-    moved backward                  0      0
-    worst measured error      113.9ms  0.0ms
-
+    {totals.printed()}
     """
   expect_played("", "length 400ms\nfps 25\ndelay 40ms\n", logs.text_of(lines), stdout)
 }
@@ -257,22 +258,14 @@ test "a stamp that goes back is a reset in the report too" with scenarios {
   lines = evenly_spaced(:position, 0, 11, stamp: 100s, arrival: -10ms)
     + evenly_spaced(:lens, 0, 2, stamp: 7s, arrival: -20ms)
     + evenly_spaced(:lens, 3, 12, stamp: 0s, arrival: 100ms)
+  totals = Totals { measured: (2, 9), held: (8, 1), in_sync: (2, 9) }
   stdout = """
     Frames that differ: 7 of 10
 
     Time to regain sync, to within 2ms    old     new
     lens reset at 100ms                 never  20.0ms
 
-    Frames                      old    new
-    measured                      2      9
-    held                          8      1
-    missing                       0      0
-    in sync                       2      9
-    blended across a reset        0      0
-    blended across a dropout      0      0
-    moved backward                0      0
-    worst measured error      0.0ms  0.0ms
-
+    {totals.printed()}
     """
   expect_played("--summary", "length 400ms\nfps 25\ndelay 40ms\n", logs.text_of(lines), stdout)
 }
@@ -283,6 +276,14 @@ test "a recording's dropout and stall each have a row" with scenarios {
     + evenly_spaced(:position, 11, 23, stamp: 100.44s, arrival: 420ms)
     + evenly_spaced(:lens, 0, 1, stamp: 7s, arrival: -20ms)
     + evenly_spaced(:lens, 2, 23, stamp: 7.08s, arrival: 60ms, stalled_until: 260ms)
+  totals = Totals {
+    measured: (15, 15),
+    held: (7, 7),
+    in_sync: (1, 15),
+    across_dropout: (1, 0),
+    worst_error: ("17.2ms", "0.0ms"),
+  }
+
   stdout = """
     Frames that differ: 17 of 22
 
@@ -290,16 +291,7 @@ test "a recording's dropout and stall each have a row" with scenarios {
     position dropout at 60ms for 160ms  180.0ms  180.0ms
     lens stall at 60.04ms for 199.96ms    never   20.0ms
 
-    Frames                       old    new
-    measured                      15     15
-    held                           7      7
-    missing                        0      0
-    in sync                        1     15
-    blended across a reset         0      0
-    blended across a dropout       1      0
-    moved backward                 0      0
-    worst measured error      17.2ms  0.0ms
-
+    {totals.printed()}
     """
   expect_played(
     "--summary --tolerance 5ms",
@@ -314,6 +306,7 @@ test "two resets in one burst are lowered to the same time" with scenarios {
     + evenly_spaced(:lens, 0, 3, stamp: 7s, arrival: -20ms)
     + evenly_spaced(:lens, 4, 5, stamp: 8.16s, arrival: 140ms, resets: 1, stalled_until: 300ms)
     + evenly_spaced(:lens, 6, 15, stamp: 9.24s, arrival: 220ms, resets: 2, stalled_until: 300ms)
+  totals = Totals { measured: (3, 9), held: (11, 5), in_sync: (3, 9) }
   stdout = """
     Frames that differ: 6 of 14
 
@@ -321,16 +314,7 @@ test "two resets in one burst are lowered to the same time" with scenarios {
     lens reset at 220.08ms              never  99.9ms
     lens reset at 220.08ms              never  99.9ms
 
-    Frames                      old    new
-    measured                      3      9
-    held                         11      5
-    missing                       0      0
-    in sync                       3      9
-    blended across a reset        0      0
-    blended across a dropout      0      0
-    moved backward                0      0
-    worst measured error      0.0ms  0.0ms
-
+    {totals.printed()}
     """
   expect_played("--summary", "length 560ms\nfps 25\ndelay 40ms\n", logs.text_of(lines), stdout)
 }
@@ -401,19 +385,11 @@ test "trims may come in any order, and of two for one time the later line counts
 
 test "errors and sync are measured from the aim" with scenarios {
   plan = "length 200ms\nfps 25\ndelay 100ms\nposition trim 10ms\nlens trim 35ms\n"
+  totals = Totals { measured: (5, 5), in_sync: (5, 5) }
   stdout = """
     Frames that differ: 0 of 5
 
-    Frames                      old    new
-    measured                      5      5
-    held                          0      0
-    missing                       0      0
-    in sync                       5      5
-    blended across a reset        0      0
-    blended across a dropout      0      0
-    moved backward                0      0
-    worst measured error      0.0ms  0.0ms
-
+    {totals.printed()}
     """
   expect_played("", plan, late_readings, stdout)
 }
@@ -428,6 +404,14 @@ test "a trim gets no row, frames are listed by exposures, and recoveries go by a
     position trim at 1s to 12ms
     lens reset at 500ms
     """
+  totals = Totals {
+    measured: (32, 38),
+    held: (6, 0),
+    in_sync: (30, 38),
+    across_reset: (2, 0),
+    across_dropout: (2, 0),
+  }
+
   stdout = """
     Frames that differ: 8 of 38
 
@@ -452,35 +436,18 @@ test "a trim gets no row, frames are listed by exposures, and recoveries go by a
     Time to regain sync, to within 2ms      old     new
     lens reset at 500ms                 330.0ms  10.0ms
 
-    Frames                      old    new
-    measured                     32     38
-    held                          6      0
-    missing                       0      0
-    in sync                      30     38
-    blended across a reset        2      0
-    blended across a dropout      2      0
-    moved backward                0      0
-    worst measured error      0.0ms  0.0ms
-
+    {totals.printed()}
     """
   expect camtrack("", input) == CommandResult { stdout }
 }
 
 test "too large a trim leaves a frame held or missing" with scenarios {
   input = "length 1s\nfps 25\ndelay 40ms\nlens trim at 400ms to 60ms\nlens trim at 800ms to 1s\n"
+  totals = Totals { measured: (10, 10), held: (10, 10), missing: (5, 5), in_sync: (10, 10) }
   stdout = """
     Frames that differ: 0 of 25
 
-    Frames                      old    new
-    measured                     10     10
-    held                         10     10
-    missing                       5      5
-    in sync                      10     10
-    blended across a reset        0      0
-    blended across a dropout      0      0
-    moved backward                0      0
-    worst measured error      0.0ms  0.0ms
-
+    {totals.printed()}
     """
   expect camtrack("--summary", input) == CommandResult { stdout }
 }
@@ -519,22 +486,21 @@ test "of two tolerances, the later one counts" with scenarios {
 
 test "a trim doesn't hide the time to regain sync" with scenarios {
   input = "delay 500ms\nlens reset at 5s\nlens trim 400ms\n"
+  totals = Totals {
+    measured: (235, 240),
+    held: (5, 0),
+    in_sync: (233, 240),
+    across_reset: (2, 0),
+    across_dropout: (2, 0),
+  }
+
   stdout = """
     Frames that differ: 7 of 240
 
     Time to regain sync, to within 2ms      old     new
     lens reset at 5s                    316.7ms  25.0ms
 
-    Frames                      old    new
-    measured                    235    240
-    held                          5      0
-    missing                       0      0
-    in sync                     233    240
-    blended across a reset        2      0
-    blended across a dropout      2      0
-    moved backward                0      0
-    worst measured error      0.0ms  0.0ms
-
+    {totals.printed()}
     """
   expect camtrack("--summary", input) == CommandResult { stdout }
 }
@@ -543,6 +509,14 @@ test "a sensor that dies has a row, and so has a dropout that began before zero"
   lines = evenly_spaced(:position, 0, 2, stamp: 99.87s, arrival: -130ms)
     + evenly_spaced(:position, 8, 30, stamp: 100.19s, arrival: 190ms)
     + evenly_spaced(:lens, 0, 14, stamp: 99.94s, arrival: -60ms)
+  totals = Totals {
+    measured: (9, 8),
+    held: (16, 11),
+    missing: (0, 6),
+    in_sync: (8, 8),
+    across_dropout: (1, 0),
+  }
+
   stdout = """
     Frames that differ: 7 of 25
 
@@ -550,22 +524,14 @@ test "a sensor that dies has a row, and so has a dropout that began before zero"
     position dropout at 0s for 190ms    10.0ms  10.0ms
     lens dropout at 500ms for 500ms      never   never
 
-    Frames                      old    new
-    measured                      9      8
-    held                         16     11
-    missing                       0      6
-    in sync                       8      8
-    blended across a reset        0      0
-    blended across a dropout      1      0
-    moved backward                0      0
-    worst measured error      0.0ms  0.0ms
-
+    {totals.printed()}
     """
   expect_played("--summary", "length 1s\nfps 25\ndelay 40ms\n", logs.text_of(lines), stdout)
 }
 
 test "a sensor that starts late has a row, and so has one with no readings" with scenarios {
   lines = evenly_spaced(:position, 0, 12, stamp: 100.27s, arrival: 270ms)
+  totals = Totals { missing: (25, 25) }
   stdout = """
     Frames that differ: 1 of 25
 
@@ -573,16 +539,7 @@ test "a sensor that starts late has a row, and so has one with no readings" with
     position dropout at 0s for 270ms    10.0ms  10.0ms
     lens dropout at 0s for 1s            never   never
 
-    Frames                      old    new
-    measured                      0      0
-    held                          0      0
-    missing                      25     25
-    in sync                       0      0
-    blended across a reset        0      0
-    blended across a dropout      0      0
-    moved backward                0      0
-    worst measured error      0.0ms  0.0ms
-
+    {totals.printed()}
     """
   expect_played("--summary", "length 1s\nfps 25\ndelay 40ms\n", logs.text_of(lines), stdout)
 }
@@ -591,19 +548,11 @@ test "a lens that sends two readings in each packet is used" with scenarios {
   lens = SoundSensor { start: -603ms, interval: 10ms, count: 106 }
   lines = evenly_spaced(:position, 0, 12, stamp: 99.95s, arrival: -50ms)
     + lens.lines(cables.in_packets(lens.times(), 20ms, phase: -593ms))
+  totals = Totals { measured: (10, 10), in_sync: (0, 10), worst_error: ("5.8ms", "0.0ms") }
   stdout = """
     Frames that differ: 10 of 10
 
-    Frames                      old    new
-    measured                     10     10
-    held                          0      0
-    missing                       0      0
-    in sync                       0     10
-    blended across a reset        0      0
-    blended across a dropout      0      0
-    moved backward                0      0
-    worst measured error      5.8ms  0.0ms
-
+    {totals.printed()}
     """
   expect_played("--summary", "length 400ms\nfps 25\ndelay 40ms\n", logs.text_of(lines), stdout)
 }
@@ -620,22 +569,14 @@ test "readings that are collected every 16 ms are used, after a reset too" with 
   lens = SoundSensor { start: -150ms, interval: 200ms, count: 32 }
   lines = position.lines(cables.in_packets(position.times(), 16ms, phase: -803ms))
     + lens.lines(lens.times())
+  totals = Totals { measured: (6, 6), in_sync: (0, 6), worst_error: ("7.9ms", "0.0ms") }
   stdout = """
     Frames that differ: 6 of 6
 
     Time to regain sync, to within 2ms    old      new
     position reset at 207.03ms          never  793.0ms
 
-    Frames                      old    new
-    measured                      6      6
-    held                          0      0
-    missing                       0      0
-    in sync                       0      6
-    blended across a reset        0      0
-    blended across a dropout      0      0
-    moved backward                0      0
-    worst measured error      7.9ms  0.0ms
-
+    {totals.printed()}
     """
   expect_played("--summary", "length 6s\nfps 1\ndelay 200ms\n", logs.text_of(lines), stdout)
 }
@@ -644,6 +585,16 @@ test "no frame is measured from a backlog that follows a reset" with scenarios {
   lens = SoundSensor { start: -105ms, interval: 10ms, count: 291, reset: 200ms }
   lines = evenly_spaced(:position, 0, 53, stamp: 99.95s, arrival: -50ms)
     + lens.lines(cables.drained(lens.times(), 6ms, [(200ms, 1203ms)]))
+  totals = Totals {
+    measured: (21, 5),
+    held: (13, 7),
+    missing: (16, 38),
+    in_sync: (5, 5),
+    across_reset: (1, 0),
+    across_dropout: (1, 0),
+    worst_error: ("879.3ms", "0.0ms"),
+  }
+
   stdout = """
     Frames that differ: 22 of 50
 
@@ -651,16 +602,7 @@ test "no frame is measured from a backlog that follows a reset" with scenarios {
     lens reset at 207.5ms               never  never
     lens stall at 207.5ms for 2.3395s   never  never
 
-    Frames                        old    new
-    measured                       21      5
-    held                           13      7
-    missing                        16     38
-    in sync                         5      5
-    blended across a reset          1      0
-    blended across a dropout        1      0
-    moved backward                  0      0
-    worst measured error      879.3ms  0.0ms
-
+    {totals.printed()}
     """
   expect_played("--summary", "length 2s\nfps 25\ndelay 40ms\n", logs.text_of(lines), stdout)
 }
@@ -670,6 +612,14 @@ test "a slower lens is measured again once its backlog has drained" with scenari
   lens = SoundSensor { start: -110ms, interval: 40ms, count: 203, reset: 300ms }
   lines = position.lines(position.times())
     + lens.lines(cables.drained(lens.times(), 24ms, [(300ms, 1198ms)]))
+  totals = Totals {
+    measured: (6, 6),
+    held: (1, 0),
+    missing: (1, 2),
+    in_sync: (5, 6),
+    worst_error: ("400.5ms", "0.0ms"),
+  }
+
   stdout = """
     Frames that differ: 2 of 8
 
@@ -677,16 +627,7 @@ test "a slower lens is measured again once its backlog has drained" with scenari
     lens reset at 332.2ms               never  2667.8ms
     lens stall at 332.2ms for 1.9938s   never   674.0ms
 
-    Frames                        old    new
-    measured                        6      6
-    held                            1      0
-    missing                         1      2
-    in sync                         5      6
-    blended across a reset          0      0
-    blended across a dropout        0      0
-    moved backward                  0      0
-    worst measured error      400.5ms  0.0ms
-
+    {totals.printed()}
     """
   expect_played("--summary", "length 8s\nfps 1\ndelay 40ms\n", logs.text_of(lines), stdout)
 }
