@@ -1,7 +1,7 @@
 // These run the command on recordings whose readings come in packets or in a backlog.
 import server/scenarios
 import ./helpers/cables { SoundSensor }
-import ./helpers/logs { evenly_spaced }
+import ./helpers/logs { Line, evenly_spaced }
 import ./helpers/totals { Totals }
 import ./main { expect_played }
 
@@ -91,4 +91,31 @@ test "a slower lens is measured again once its backlog has drained" with scenari
     {totals.printed()}
     """
   expect_played("--summary", "length 8s\nfps 1\ndelay 40ms\n", logs.text_of(lines), stdout)
+}
+
+test "a backlog that began before the take is listed from zero, and the lens recovers"
+    with scenarios {
+  after_reset = evenly_spaced(:lens, 3, 59, stamp: 810ms, arrival: -190ms, resets: 1)
+  arrivals = cables.drained(after_reset.map(line => line.arrival), 20ms, [(-200ms, 200ms)])
+  lines = evenly_spaced(:position, 0, 52, stamp: 100s, arrival: -50ms)
+    + evenly_spaced(:lens, 0, 2, stamp: 99.69s, arrival: -310ms)
+    + List.filled_by(arrivals.size, at => Line { ..after_reset[at], arrival: arrivals[at] })
+  totals = Totals {
+    measured: (27, 28),
+    held: (7, 1),
+    missing: (16, 21),
+    in_sync: (25, 28),
+    across_reset: (2, 0),
+    across_dropout: (2, 0),
+  }
+
+  stdout = """
+    Frames that differ: 9 of 50
+
+    Time to regain sync, to within 2ms      old      new
+    lens stall at 0s for 480ms          520.0ms  400.0ms
+
+    {totals.printed()}
+    """
+  expect_played("--summary", "length 2s\nfps 25\ndelay 60ms\n", logs.text_of(lines), stdout)
 }

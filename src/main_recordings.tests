@@ -219,3 +219,26 @@ test "a sensor that starts late has a row, and so has one with no readings" with
     """
   expect_played("--summary", "length 1s\nfps 25\ndelay 40ms\n", logs.text_of(lines), stdout)
 }
+
+test "a silence at either end of the take counts to the microsecond" with scenarios {
+  lines = evenly_spaced(:position, 0, 10, stamp: 100s, arrival: 250ms, interval: 50ms)
+    + evenly_spaced(:lens, 0, 10, stamp: 7s, arrival: 250.001ms, interval: 49ms)
+  totals = Totals {
+    measured: (12, 12),
+    held: (8, 6),
+    missing: (5, 7),
+    in_sync: (12, 12),
+    backward: (1, 0),
+  }
+
+  stdout = """
+    Frames that differ: 2 of 25
+
+    Time to regain sync, to within 2ms          old     new
+    lens dropout at 0s for 250.001ms         30.0ms  30.0ms
+    lens dropout at 740.001ms for 259.999ms   never   never
+
+    {totals.printed()}
+    """
+  expect_played("--summary", "length 1s\nfps 25\ndelay 60ms\n", logs.text_of(lines), stdout)
+}

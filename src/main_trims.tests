@@ -146,6 +146,25 @@ test "a trim doesn't hide the time to regain sync" with scenarios {
   expect camtrack("--summary", input) == CommandResult { stdout }
 }
 
+test "when a trim is lowered, the new tracker's held frames are listed" with scenarios {
+  input = "length 800ms\nfps 25\ndelay 200ms\nlens trim 130ms\nlens trim at 400ms to 0s\n"
+  totals = Totals { measured: (20, 17), held: (0, 3), in_sync: (20, 17), backward: (1, 0) }
+  stdout = """
+    Frames that differ: 3 of 20
+
+    frame    time       result    position   error  lens            error
+       10  0.400s  old  measured  599+600   +0.0ms  239+240        +0.0ms
+                   new  held      599+600   +0.0ms  248+249 held  +90.0ms
+       11  0.440s  old  measured  609+610   +0.0ms  243+244        +0.0ms
+                   new  held      609+610   +0.0ms  248+249 held  +50.0ms
+       12  0.480s  old  measured  619+620   +0.0ms  247+248        +0.0ms
+                   new  held      619+620   +0.0ms  248+249 held  +10.0ms
+
+    {totals.printed()}
+    """
+  expect camtrack("", input) == CommandResult { stdout }
+}
+
 test "too large a trim leaves a frame held or missing" with scenarios {
   input = "length 1s\nfps 25\ndelay 40ms\nlens trim at 400ms to 60ms\nlens trim at 800ms to 1s\n"
   totals = Totals { measured: (10, 10), held: (10, 10), missing: (5, 5), in_sync: (10, 10) }
