@@ -17,19 +17,23 @@ These hold for simulated takes and for recordings.
 ## Other rules
 Neither SPEC.md nor README.md gives these.
 
-**The new tracker**
-- At the default rates, with no stall and up to 2 ms of jitter, a clock locks within 30 ms of its second reading, which is less than a frame. One that's reset again before it locks is never used.
+**How soon a clock locks**
+- At the default rates, with no stall and up to 2 ms of jitter, it locks within 30 ms of its second reading, which is less than a frame.
+- With regular packets up to 100 ms apart, it locks within half a second of the first. If readings are collected more often than they're taken, it may need eleven collections instead. With packets further apart, it locks by the sixth.
+- After a stall or a backlog, it locks within half a second of catching up, if its readings come singly and ten or more a second, or at the default rates in packets up to 100 ms apart. A slower sensor with such packets may need 400 ms plus ten readings, and packets further apart may need ten times the stall's length.
 - A burst of readings counts as a first packet. If a dropout comes straight after a clock's first packet, the next packet counts as the first.
+
+**The new tracker**
+- A clock that's reset again before it locks is never used.
 - While it waits for a corrected offset or a lowered trim to catch up with its last sample, a frame whose aim is over 250 ms into a dropout is missing, and not held. A trim that was too large costs it no readings, so frames are measured as soon as that wouldn't go back in time.
 
 **The report**
-- A sensor is in sync on a frame if it's measured, its true time is within the tolerance of its aim, and it's not blended across a reset or a dropout.
 - A recorded sensor's silence at either end of the take counts to the microsecond, though a gap between readings counts in whole milliseconds.
 - Only a reading that isn't late ends a recording's stall. A reset or a dropout doesn't.
 - A recording's incident may last 0s or over 24h, though a take's can't.
 
 **The simulation**
-- The sensors start two seconds before the first frame, and every take has the same camera move.
+- The sensors start two seconds before the first frame, and always count their resets. Every take has the same camera move.
 - Readings arrive in order. Any fixed delay is taken to have been calibrated out, since no tracker could tell it from a clock's offset.
 
 **Input**

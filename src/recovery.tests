@@ -63,7 +63,7 @@ test "a lucky last frame isn't a recovery" {
   expect recovery_times(Replay(plan), each(Version.all), 2ms) == [none]
 }
 
-// This follows NOTES.md, and shares no rule with the code.
+// This follows README.md, and shares no rule with the code.
 fn plain_in_sync(
   replay: Replay,
   version: Version,

@@ -10,7 +10,7 @@ pub fn is_in_sync(
   sensor: Sensor,
   tolerance: Duration,
 ) -> Bool {
-  // The claims about recovery rely on this function, so its own follows NOTES.md.
+  // The claims about recovery rely on this function, so its own follows README.md.
   spec tracked = if version is :old { frame.old_result } else { frame.new_result }
   claim result
     == (tracked.mark_of(sensor) is :measured
