@@ -225,7 +225,7 @@ proof fn neighbors_keep_order<V>(
   prove a <= b <= a + 1 and c <= d <= c + 1
 
   progress_is_between(earlier)
-  progress_is_between(later)
+  progress_is_between(later)  // The prover can do without this, but the argument needs both.
 
   // Samples that overlap have the same two readings. The rest follow from the times being in order.
   if c < b and a < d {
